@@ -1,0 +1,47 @@
+fn pieces_of(counts: [Int]) -> Position {
+  var pieces = List<Kind>()
+  for kind, count in counts { pieces.grow_by(count, kind) }
+  pieces
+}
+
+fn size_for(counts: [Int]) -> Int? { Numbering.of(pieces_of(counts))?.size() }
+
+// The textbook count, n! / (a! b! …), or none if that's over the limit.
+fn multinomial(counts: [Int]) -> Int? {
+  var total = 1, placed = 0
+  for count in counts {
+    for alike in 1..=count {
+      placed += 1
+      total = total * placed / alike
+      if total > 500_000_000 { return none }
+    }
+  }
+
+  total
+}
+
+test "the limit admits the 3 by 4 puzzle, and little more" {
+  expect size_for([1; 12]) == 479_001_600
+  expect size_for([55, 7]) == 491_796_152
+  expect size_for([56, 7]) is none
+  expect size_for([5; 12]) is none
+  expect multinomial([1; max_kinds + 1]) is none
+}
+
+test "the count and the refusal match the textbook formula" (pieces: List<Kind>) {
+  counts = List.filled_by(max_kinds, kind => pieces.count(piece => piece == kind))
+  expect Numbering.of(pieces)?.size() == multinomial(counts)
+}
+
+test "the places list every arrangement once, in dictionary order" {
+  counts = [each(0..3), each(0..4), each(0..2), each(0..3)]
+  pieces = pieces_of(counts)
+  numbering = Numbering.of(pieces) else panic("there are few arrangements")
+  expect numbering.size() == multinomial(counts)
+  for place in 0..numbering.size() {
+    position = numbering.position_at(place)
+    expect position.sorted() == pieces
+    expect numbering.place_of(position) == place
+    if place > 0 { expect numbering.position_at(place - 1) < position }
+  }
+}
