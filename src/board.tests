@@ -1,0 +1,53 @@
+const walled = "A A #\nB . 10"
+
+test "a picture gives the squares, the kinds and the goal" {
+  board = Board.parse(walled)
+  expect (board.height, board.width) == (2, 3)
+  expect board.labels == [".", "A", "B", "10"]
+  expect board.goal == [1, 1, 2, 0, 3]
+  expect board.spots[2] == Spot { row: 1, column: 0 }
+  expect board.numbering.size() == 60
+}
+
+test "spacing, comments and a Windows editor don't change the board" {
+  text = each(walled, "\u{feff}// Tuesday\r\n\r\n A\tA  #  // top\r\nB . 10\r\n")
+  expect Board.parse(text).description() == " A  A  #\n B  . 10"
+}
+
+test "a bad board is refused with its reason" {
+  expect Board.parse("") fails :no_tile
+  expect Board.parse(". #") fails :no_tile
+  expect Board.parse("A B") fails :no_gap
+  expect Board.parse("A B\n\n.") fails :uneven_row(3, 1, 2)
+  expect Board.parse("12\n3.") fails :bad_label(2, "3.")
+  expect Board.parse("A B C D E F G H I J K L .") fails :too_many_arrangements
+  expect Board.parse("A B C D E F G H I J K K .") fails :too_many_arrangements
+  expect Board.parse("A" + " .".repeat(64)) fails :too_many_squares
+  expect Board.parse("A # #" + " .".repeat(63)).numbering.size() == 64
+}
+
+test "a position can be written in several ways" {
+  text = each("2 . / 1 #", "2./1#", "2 .\r\n1 #\n")
+  expect Board.parse("1 2\n. #").parse_position(text) == [2, 0, 1]
+}
+
+test "a bad position is refused with its reason" {
+  board = Board.parse(walled)
+  expect board.parse_position("") fails :wrong_shape(2, 3)
+  expect board.parse_position("AA#/B.10") fails :wrong_shape(2, 3)
+  expect board.parse_position("A # A/B . 10") fails :misplaced_wall(Spot { row: 0, column: 1 })
+  expect board.parse_position("A A ./B . 10") fails :missing_wall(Spot { row: 0, column: 2 })
+  expect board.parse_position("A a #/B . 10") fails :unknown_label("a")
+  expect board.parse_position("A B #/B . 10") fails :wrong_count("A", 1, 2)
+}
+
+test "every position reads back from its picture" {
+  board = Board.parse(walled)
+  position = board.numbering.position_at(each(0..60))
+  expect board.parse_position(board.picture(position).join("/")) == position
+}
+
+test "any text is read or refused, without a panic" (text: Text) {
+  _ = Board.parse(text) catch _ {}
+  _ = Board.parse("A .").parse_position(text) catch _ {}
+}
