@@ -5,6 +5,8 @@
 // on the way, a Numbering knows how many of its arrangements begin with each kind. A place is then
 // a sum of one such number for each square.
 
+part cursor
+
 pub const max_arrangements = 500_000_000
 pub const max_squares = 64
 

@@ -45,3 +45,23 @@ test "the places list every arrangement once, in dictionary order" {
     if place > 0 { expect numbering.position_at(place - 1) < position }
   }
 }
+
+test "a cursor agrees with the plain numbering, wherever it was before" (
+  pieces: List<Kind>,
+  visits: List<(u32, u8, u8)>,
+) {
+  kept = pieces.first_items(11) + [0]  // Twelve pieces never have too many arrangements.
+  numbering = Numbering.of(kept) else panic("there are at most 12! arrangements")
+  var cursor = numbering.cursor()
+  for (number, first, second) in visits {
+    place = Int(number) % numbering.size()
+    cursor.seek(numbering, place)
+    var position = numbering.position_at(place)
+    for square, kind in position { expect ((cursor.gaps >> square) & 1 == 1) == (kind == 0) }
+
+    (a, b) = (Int(first) % kept.size, Int(second) % kept.size)
+    if a == b { continue }
+    position.swap(a, b)
+    expect cursor.place_after_swap(numbering, min(a, b), max(a, b)) == numbering.place_of(position)
+  }
+}
