@@ -1,0 +1,66 @@
+// A slow and obvious model of the game, which uses none of the program's code. A position is a text
+// such as "12#/3.A", with a character for each square.
+
+pub table Square | text: Str {
+  gap            | "."
+  wall           | "#"
+  a              | "A"
+  b              | "B"
+  c              | "C"
+}
+
+// A board of up to eight squares, of which at least one is a gap and one a tile.
+pub data Sketch { squares: [Square; 6], shape: u8, gap_at: u8, tile_at: u8 }
+
+pub fn Sketch.goal(self) -> Text {
+  (height, width) = [(2, 3), (3, 2), (2, 4), (4, 2), (2, 2), (1, 5), (3, 1)][Int(@shape) % 7]
+  var squares = @squares[..height * width - 2].map(square => "{square.text}")
+  squares.insert(Int(@tile_at) % (squares.size + 1), "A")
+  squares.insert(Int(@gap_at) % (squares.size + 1), ".")
+  squares.chunks(width).map(row => row.join("")).join("/")
+}
+
+// The text of a board's file.
+pub fn board_file(goal: Str) -> Text {
+  goal.char_list().map(char => if char == '/' { "\n" } else { "{char} " }).join("")
+}
+
+pub table Direction | rows: Int | columns: Int {
+  up                | -1        | 0
+  down              | 1         | 0
+  left              | 0         | -1
+  right             | 0         | 1
+}
+
+// Returns none unless there's a tile at this row and column, and a gap for it to slide into.
+pub fn slide(position: Str, row: Int, column: Int, direction: Direction) -> Text? {
+  var grid = position.split('/').map(line => line.char_list())
+  tile = grid[row][column]
+  (to_row, to_column) = (row + direction.rows, column + direction.columns)
+  if tile is '.' | '#' or grid.get(to_row)?.get(to_column) != '.' { return none }
+  grid[to_row][to_column] = tile
+  grid[row][column] = '.'
+  grid.map(line => line.map(char => "{char}").join("")).join("/")
+}
+
+// The fewest moves between the goal and each position that can be reached.
+pub fn distances(goal: Str) -> Map<Text, Int> {
+  var found = Map<Text, Int>(), waiting = Deque<Text>()
+  found[goal] = 0
+  waiting.push_back(goal)
+  while waiting.pop_front() is some(position) {
+    distance = found.get(position) else panic("it was found before it was queued")
+    for row, line in position.split('/').list() {
+      for column in 0..line.size {
+        for direction in Direction.all {
+          if slide(position, row, column, direction) is some(next) and not found.has(next) {
+            found[next] = distance + 1
+            waiting.push_back(next)
+          }
+        }
+      }
+    }
+  }
+
+  found
+}

@@ -1,0 +1,45 @@
+import ./model
+
+fn expect_same_as_model(goal: Str) {
+  board = Board.parse(model.board_file(goal))
+  distances = model.distances(goal)
+  survey = explore(board)
+
+  var expected = List.filled(board.numbering.size(), 3), counts = List<Int>()
+  for position, distance in distances {
+    expected[board.numbering.place_of(board.parse_position(position))] = distance % 3
+    counts.grow_to(distance + 1, 0)
+    counts[distance] += 1
+  }
+
+  expect List.filled_by(expected.size, place => Int(mark_at(survey.marks, place))) == expected
+  expect survey.levels.map(level => Int(level.count)) == counts
+}
+
+test "every mark is the model's distance modulo three, or unreachable" (sketch: model.Sketch) {
+  expect_same_as_model(sketch.goal())
+}
+
+test "odd boards match the model too" {
+  expect_same_as_model(
+    each(
+      "A#.",                               // Nothing can move.
+      "A.#B./..#C.",                       // There are two rooms.
+      "AAB/C#B/CA.",                       // The tiles go round a ring.
+      "......../".repeat(7) + ".......A",  // It has the most squares allowed.
+    )
+  )
+}
+
+test "the size of a strip doesn't change the result" {
+  board = Board.parse("1 2 3 4\n5 6 7 .")
+  expect explore(board, words_per_strip: each(1, 3)) == explore(board)
+}
+
+// These are published figures (OEIS A089473).
+test "the eight puzzle has its known distances" {
+  counts = explore(Board.parse("1 2 3\n4 5 6\n7 8 .")).levels.map(level => Int(level.count))
+  expect counts.sum() == 181_440
+  expect counts[..8] == [1, 2, 4, 8, 16, 20, 39, 62]
+  expect counts[29..] == [760, 221, 2]
+}
