@@ -1,0 +1,71 @@
+import system { FakeDisk }
+
+with Fs, Disk, FileInfo, FileControl = FakeDisk.new()
+
+// Each has a page for its header, and three for its marks.
+const ours = "1 2 3 4\n5 6 7 ."
+const theirs = "1 2 3 4\n5 6 . 7"
+
+fn table_bytes(picture: Str) -> List<u8> {
+  board = Board.parse(picture)
+  var contents = List<u8>()
+  write(board, search.explore(board), sealed => contents.extend(sealed))
+  contents
+}
+
+fn open_bytes(contents: [u8], picture: Str = ours) -> Table {
+  io.save("table", contents)
+  Table.open("table", Board.parse(picture))
+}
+
+test "every mark and level reads back" {
+  survey = search.explore(Board.parse(ours))
+  var table = open_bytes(table_bytes(ours))
+  table.check_every_page()
+  expect table.page_count == 4
+  expect table.levels == survey.levels
+  for place in 0..40_320 { expect table.mark(place) == mark_at(survey.marks, place) }
+}
+
+test "a table is refused for a board that differs in its goal, labels, shape or walls" {
+  other = each("A B\n. C", "A B\nD .", "B A\nC .", "A B C .", "A B #\nC . #", "A A\nC .")
+  expect open_bytes(table_bytes("A B\nC ."), other) fails BadTable.other_board
+}
+
+test "a table is refused for another board even if their ids are the same" {
+  var forged = List<u8>()
+  for number, sealed in table_bytes(theirs).chunks(page_size).list() {
+    forged.append(page.seal(sealed[..payload_size], id_of(Board.parse(ours)), number))
+  }
+
+  expect open_bytes(forged) fails BadTable.other_board
+}
+
+type Damage = flipped_bit | zeroed | other_page | other_table
+
+test "a damaged page gives no mark, and the others still do" {
+  good = table_bytes(ours)
+  var contents = copy good
+  edit third = contents[2 * page_size..3 * page_size]
+  match each(Damage.all) {
+    :flipped_bit => third[1000] ^= 4
+    :zeroed => third.fill(0)
+    :other_page => third.copy_from(good.chunk(1, page_size))
+    :other_table => third.copy_from(table_bytes(theirs).chunk(2, page_size))
+  }
+
+  var table = open_bytes(contents)
+  expect table.mark(marks_per_page) fails BadTable.damaged_page(2)
+  expect table.mark(2 * marks_per_page - 1) fails BadTable.damaged_page(2)
+  expect table.check_every_page() fails BadTable.damaged_page(2)
+  expect table.mark(table.board.numbering.place_of(table.board.goal)) == 0
+}
+
+test "a file of the wrong size or kind, or with a damaged header, doesn't open" {
+  var contents = table_bytes(ours)
+  expect open_bytes(each("", ours)) fails BadTable.not_a_table
+  expect open_bytes(contents[..each(100, page_size, contents.size - 1)]) fails BadTable.wrong_size
+  expect open_bytes(contents + [0]) fails BadTable.wrong_size
+  contents[header_at] ^= 1
+  expect open_bytes(contents) fails BadTable.damaged_page(0)
+}
