@@ -17,7 +17,7 @@ data Header { board: Text, levels: List<Level> }
 
 Header is Bytes { is_saved = true }
 
-pub type BadTable = not_a_table | other_board | wrong_size | damaged_page(Size)
+pub type BadTable = not_a_table | other_board | wrong_size | damaged_page(Size) | inconsistent
 
 pub BadTable is Shown {
   fn text(self) -> Text {
@@ -26,6 +26,7 @@ pub BadTable is Shown {
       :other_board => "the table was made for another board"
       :wrong_size => "the table was cut short or added to. Build it again"
       :damaged_page(number) => "page {number} of the table is damaged. Build it again"
+      :inconsistent => "the table contradicts itself. Build it again"
     }
   }
 }
