@@ -2,19 +2,23 @@
 import cli
 import io
 import system
-import ./board { BadBoard, Board }
+import ./board { BadBoard, BadPosition, Board }
 import ./report
 import ./search
+import ./solver
 import ./table_file { BadTable, Table }
 
 // Gives exact hints and graded sheets for small sliding puzzles.
 type Command =
-  | build(board: cli.File, table: cli.File)  // work out every position, and write the table
-  | check(board: cli.File, table: cli.File)  // check every page, and list the distances
+  | build(board: cli.File, table: cli.File)  // search, and write the table
+  | hint(board: cli.File, table: cli.File, position: Text)  // show the next move
+  | solve(board: cli.File, table: cli.File, position: Text)  // list a shortest solution
+  | check(board: cli.File, table: cli.File)  // check each page, and list the distances
 
 Command is cli.Cli
 
 type WouldOverwrite { name: Text }
+type Unsolvable {}
 
 fn read_board(file: cli.File) -> Board { Board.parse(io.read_text(file.path())) }
 
@@ -35,6 +39,18 @@ fn build(board: Board, table: cli.File) -> Text {
   report.summary(board, survey.levels)
 }
 
+type Help = next_move | whole_solution
+
+fn advise(take table: Table, typed: Str, help: Help) -> Text {
+  position = table.board.parse_position(typed)
+  solution = solver.solve(edit table, position) else fail Unsolvable {}
+  if solution.is_empty() { return "This position is the goal already.\n" }
+  match help {
+    :next_move => report.hint(table.board, position, solution)
+    :whole_solution => report.solution(table.board, position, solution)
+  }
+}
+
 fn check(table: Table) -> Text {
   table.check_every_page()
   "All {table.page_count.with_commas()} pages are sound.\n"
@@ -46,6 +62,8 @@ fn check(table: Table) -> Text {
 fn run(command: Command) -> Text {
   match command {
     :build(board, table) => build(read_board(board), table)
+    :hint(board, table, position) => advise(open_table(board, table), position, :next_move)
+    :solve(board, table, position) => advise(open_table(board, table), position, :whole_solution)
     :check(board, table) => check(open_table(board, table))
   }
 }
@@ -54,6 +72,7 @@ fn complain(exit_code: u8, message: Str) -> u8 {
   io.report(exit_code, "slide: {system.unquoted_line(message)}")
 }
 
+const no_answer: u8 = 1
 const bad_input: u8 = 2
 const bad_table: u8 = 3
 
@@ -61,6 +80,8 @@ fn main() -> u8 {
   command = cli.read<Command>("slide") catch e { return cli.report(e) }
   io.write_stdout(run(command)) catch failure {
     return match failure {
+      Unsolvable(_) => complain(no_answer, "no moves lead from this position to the goal")
+      BadPosition(reason) => complain(bad_input, "{reason}")
       BadBoard(reason) => complain(bad_input, "{reason}")
       WouldOverwrite(file) =>
         complain(bad_input, "{file.name} isn't a table, so it wasn't replaced")

@@ -23,7 +23,9 @@ fn refuses(exit_code: u8, message: Str) -> CommandResult {
 }
 
 // Each command that reads the table.
-fn each_reader(board: Str) -> Text { "check {board} table" }
+fn each_reader(board: Str) -> Text {
+  each("check {board} table", "hint {board} table 123/.45", "solve {board} table 123/.45")
+}
 
 test "a build replaces an old table, and check lists its distances" with scenarios {
   with_table(() => {
@@ -42,6 +44,27 @@ test "a build replaces an old table, and check lists its distances" with scenari
           4            1
 
       """)
+  })
+}
+
+test "a hint gives one move, and a solution gives them all" with scenarios {
+  with_table(() => {
+    expect run_command("hint five table '1 . 2/4 5 3'")
+      == prints("Slide 2 left. That leaves 1 move.\n\n1 2 .\n4 5 3\n")
+    expect run_command("hint five table 12./453")
+      == prints("Slide 3 up. That solves it.\n\n1 2 3\n4 5 .\n")
+    expect run_command("solve five table 1.2/453")
+      == prints("The shortest solution takes 2 moves.\n  1. Slide 2 left\n  2. Slide 3 up\n")
+  })
+}
+
+test "a solved, impossible or mistyped position gets no move" with scenarios {
+  with_table(() => {
+    command = "{each("hint", "solve")} five table"
+    expect run_command("{command} 123/45.") == prints("This position is the goal already.\n")
+    expect run_command("{command} 213/45.")
+      == refuses(1, "no moves lead from this position to the goal")
+    expect run_command("{command} 123/46.") == refuses(2, "the board has no tile called '6'")
   })
 }
 

@@ -1,5 +1,7 @@
 // What the commands print.
 import ./board { Board }
+import ./moves { Move, after_move, describe }
+import ./numbering { Kind }
 import ./search { Level }
 
 pub fn count_moves(count: Int) -> Text { count.with_noun("move", "moves") }
@@ -17,4 +19,33 @@ pub fn distances(levels: [Level]) -> Text {
   }
 
   text
+}
+
+// Gives away only the first move, and shows the board after it.
+pub fn hint(board: Board, position: [Kind], solution: [Move]) -> Text {
+  require solution.size > 0
+
+  left = solution.size - 1
+  outlook = if left == 0 { "That solves it." } else { "That leaves {count_moves(left)}." }
+  picture = board.picture(after_move(position, solution[0])).join("\n")
+  "Slide {describe(board, position, solution[0])}. {outlook}\n\n{picture}\n"
+}
+
+pub fn solution(board: Board, position: [Kind], steps: [Move]) -> Text {
+  var text = "The shortest solution takes {count_moves(steps.size)}.\n"
+  for index, step in describe_all(board, position, steps) {
+    text.add("{"{index + 1}".pad_start(3)}. Slide {step}\n")
+  }
+
+  text
+}
+
+fn describe_all(board: Board, start: [Kind], steps: [Move]) -> List<Text> {
+  var position = copy start, described = List<Text>()
+  for move in steps {
+    described.push(describe(board, position, move))
+    position = after_move(position, move)
+  }
+
+  described
 }
