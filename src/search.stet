@@ -15,7 +15,15 @@ pub data Survey {
 }
 
 // The positions that are at one distance from the goal.
-pub data Level { count: Size }
+pub data Level {
+  count: Size,
+
+  // The places of all of them, or of `examples_per_level` if there are more. The marks alone can't
+  // lead to the rare hardest positions without a whole new search.
+  examples: List<Size>,
+}
+
+pub const examples_per_level = 100
 
 // A set of places, with a bit for each.
 type Frontier = List<u64>
@@ -33,7 +41,7 @@ pub fn explore(board: Board, words_per_strip: Size = 512) -> Survey {
 
   var count = 1
   while count > 0 {
-    levels.push(Level { count })
+    levels.push(Level { count, examples: spread_examples(frontier, count) })
     count = 0
     for start in 0..frontier.size by strips_per_batch * words_per_strip {
       strips = min(strips_per_batch, (frontier.size - start).ceil_div(words_per_strip))
@@ -62,6 +70,20 @@ pub fn explore(board: Board, words_per_strip: Size = 512) -> Survey {
 fn visit(edit packed: [u8], edit frontier: [u64], place: Size, distance: Size) {
   set_mark(edit packed, place, mark_for(distance))
   frontier[place / 64] |= u64(1) << (place % 64)
+}
+
+// Picks evenly spaced places from a frontier that has `count` of them.
+fn spread_examples(frontier: [u64], count: Size) -> List<Size> {
+  wanted = min(count, examples_per_level)
+  var examples = List<Size>(), passed = 0
+  for index, word in frontier {
+    each_bit(word, bit => {
+      if passed * wanted >= examples.size * count { examples.push(index * 64 + bit) }
+      passed += 1
+    })
+  }
+
+  examples
 }
 
 // The unmarked places that are a move away from those in a strip. A place may come more than once.

@@ -1,3 +1,4 @@
+import ./fixtures { in_model_form }
 import ./model
 
 fn expect_same_as_model(goal: Str) {
@@ -14,6 +15,13 @@ fn expect_same_as_model(goal: Str) {
 
   expect List.filled_by(expected.size, place => Int(mark_at(survey.marks, place))) == expected
   expect survey.levels.map(level => Int(level.count)) == counts
+
+  for distance, level in survey.levels {
+    expect level.examples.size == Set.of(level.examples).size == min(counts[distance], 100)
+    for place in level.examples {
+      expect distances.get(in_model_form(board, board.numbering.position_at(place))) == distance
+    }
+  }
 }
 
 test "every mark is the model's distance modulo three, or unreachable" (sketch: model.Sketch) {
@@ -25,6 +33,7 @@ test "odd boards match the model too" {
     each(
       "A#.",                               // Nothing can move.
       "A.#B./..#C.",                       // There are two rooms.
+      "AAB/BCC/C..",                       // Some levels have more positions than examples.
       "AAB/C#B/CA.",                       // The tiles go round a ring.
       "......../".repeat(7) + ".......A",  // It has the most squares allowed.
     )

@@ -2,7 +2,7 @@ import system { FakeDisk }
 
 with Fs, Disk, FileInfo, FileControl = FakeDisk.new()
 
-// Each has a page for its header, and three for its marks.
+// Each has two pages for its header, and three for its marks.
 const ours = "1 2 3 4\n5 6 7 ."
 const theirs = "1 2 3 4\n5 6 . 7"
 
@@ -22,7 +22,7 @@ test "every mark and level reads back" {
   survey = search.explore(Board.parse(ours))
   var table = open_bytes(table_bytes(ours))
   table.check_every_page()
-  expect table.page_count == 4
+  expect table.page_count == 5
   expect table.levels == survey.levels
   for place in 0..40_320 { expect table.mark(place) == mark_at(survey.marks, place) }
 }
@@ -46,18 +46,18 @@ type Damage = flipped_bit | zeroed | other_page | other_table
 test "a damaged page gives no mark, and the others still do" {
   good = table_bytes(ours)
   var contents = copy good
-  edit third = contents[2 * page_size..3 * page_size]
+  edit victim = contents[3 * page_size..4 * page_size]
   match each(Damage.all) {
-    :flipped_bit => third[1000] ^= 4
-    :zeroed => third.fill(0)
-    :other_page => third.copy_from(good.chunk(1, page_size))
-    :other_table => third.copy_from(table_bytes(theirs).chunk(2, page_size))
+    :flipped_bit => victim[1000] ^= 4
+    :zeroed => victim.fill(0)
+    :other_page => victim.copy_from(good.chunk(2, page_size))
+    :other_table => victim.copy_from(table_bytes(theirs).chunk(3, page_size))
   }
 
   var table = open_bytes(contents)
-  expect table.mark(marks_per_page) fails BadTable.damaged_page(2)
-  expect table.mark(2 * marks_per_page - 1) fails BadTable.damaged_page(2)
-  expect table.check_every_page() fails BadTable.damaged_page(2)
+  expect table.mark(marks_per_page) fails BadTable.damaged_page(3)
+  expect table.mark(2 * marks_per_page - 1) fails BadTable.damaged_page(3)
+  expect table.check_every_page() fails BadTable.damaged_page(3)
   expect table.mark(table.board.numbering.place_of(table.board.goal)) == 0
 }
 
@@ -66,6 +66,7 @@ test "a file of the wrong size or kind, or with a damaged header, doesn't open" 
   expect open_bytes(each("", ours)) fails BadTable.not_a_table
   expect open_bytes(contents[..each(100, page_size, contents.size - 1)]) fails BadTable.wrong_size
   expect open_bytes(contents + [0]) fails BadTable.wrong_size
-  contents[header_at] ^= 1
-  expect open_bytes(contents) fails BadTable.damaged_page(0)
+  number = each(0, 1)
+  contents[number * page_size + header_at] ^= 1
+  expect open_bytes(contents) fails BadTable.damaged_page(number)
 }
