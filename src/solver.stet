@@ -1,6 +1,7 @@
 // Follows a table's marks to the goal. One move changes the distance by at most one, so among a
 // position's neighbors, the distance modulo three is enough to tell closer from farther.
-import ./marks { Mark, unreachable }
+import random { Rng }
+import ./marks { Mark, mark_for, unreachable }
 import ./moves { Move, after_move, legal_moves }
 import ./numbering { Kind, Position }
 import ./table_file { BadTable, Table }
@@ -38,4 +39,16 @@ pub fn solve(edit table: Table, start: [Kind]) -> List<Move>? {
   }
 
   solution
+}
+
+// Makes random moves that each lead farther from the goal. Returns none at a dead end.
+pub fn walk_outward(edit table: Table, distance: Size, edit rng: Rng) -> Position? {
+  var position = copy table.board.goal
+  for reached in 1..=distance {
+    farther = choices_from(edit table, position).filter(choice => choice.mark == mark_for(reached))
+    choice = try rng.choice(farther)
+    position = after_move(position, choice.move)
+  }
+
+  position
 }

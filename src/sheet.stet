@@ -1,0 +1,85 @@
+// Chooses the puzzles for a sheet.
+import random { Rng }
+import ./numbering { Position }
+import ./search { Level, examples_per_level }
+import ./solver
+import ./table_file { Table }
+
+// With no more than this, a level's examples can always fill a sheet.
+pub type PuzzleCount = Int where 1 <= it <= examples_per_level
+
+// Each grade is a quarter of the way from the goal to the board's hardest position.
+pub type Grade = easy | medium | hard | expert
+
+pub type Difficulty = mixed | grade(Grade) | moves(Int)
+pub data Puzzle { position: Position, distance: Size }
+
+pub fn grade_of(distance: Int, hardest: Int) -> Grade {
+  require 1 <= distance <= hardest
+
+  Grade.all[(distance * Grade.all.size).ceil_div(hardest) - 1]
+}
+
+fn Difficulty.admits(self, distance: Int, hardest: Int) -> Bool {
+  match self {
+    :mixed => true
+    :grade(grade) => grade_of(distance, hardest) == grade
+    :moves(count) => distance == count
+  }
+}
+
+// Returns different puzzles, the easiest first. There are fewer than `count` only if the board has
+// no more of this difficulty.
+pub fn choose(
+  edit table: Table,
+  difficulty: Difficulty,
+  count: PuzzleCount,
+  seed: Int,
+) -> List<Puzzle> {
+  var rng = random.new(seed), puzzles = List<Puzzle>()
+  for distance in plan_distances(table.levels, difficulty, count) {
+    position = fresh_position(edit table, distance, puzzles, edit rng)
+    puzzles.push(Puzzle { position, distance })
+  }
+
+  puzzles
+}
+
+// Spreads the puzzles evenly over the difficulty's distances, as far as each has positions left.
+fn plan_distances(levels: [Level], difficulty: Difficulty, count: PuzzleCount) -> List<Int> {
+  hardest = levels.size - 1
+  admitted = List
+    .filled_by(hardest, index => index + 1)
+    .filter(distance => difficulty.admits(distance, hardest))
+  var planned = List<Int>()
+  for index in 0..count {
+    middle_of_share = (2 * index + 1) * admitted.size / (2 * count)
+    with_room = admitted.filter(distance => {
+      planned.count(other => other == distance) < levels[distance].count
+    })
+
+    nearest = with_room.min_by(distance => (distance - admitted[middle_of_share]).abs()) else break
+    planned.push(nearest)
+  }
+
+  planned.sorted()
+}
+
+const walks_per_puzzle = 20
+
+// A random walk can end at any position, but at the greatest distances it nearly always gets stuck
+// first. The level's examples are there for that.
+fn fresh_position(edit table: Table, distance: Size, taken: [Puzzle], edit rng: Rng) -> Position {
+  for _ in 0..walks_per_puzzle {
+    position = solver.walk_outward(edit table, distance, edit rng) else continue
+    if is_fresh(position, taken) { return position }
+  }
+
+  examples = table.levels[distance].examples.map(place => table.board.numbering.position_at(place))
+  rng.choice(examples.filter(position => is_fresh(position, taken)))
+    else panic("the plan asks no level for more puzzles than it has examples")
+}
+
+fn is_fresh(position: Position, taken: [Puzzle]) -> Bool {
+  taken.all(puzzle => puzzle.position != position)
+}

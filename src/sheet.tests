@@ -1,0 +1,50 @@
+import system { FakeDisk }
+import ./fixtures { in_model_form, table_for }
+import ./model
+
+with Fs, Disk, FileInfo, FileControl = FakeDisk.new()
+
+fn suits(difficulty: Difficulty, distance: Int, hardest: Int) -> Bool {
+  distance > 0 and match difficulty {
+    :mixed => true
+    :grade(grade) => Int(grade) * hardest < 4 * distance <= (Int(grade) + 1) * hardest
+    :moves(count) => distance == count
+  }
+}
+
+fn expect_fair_sheet(goal: Str, difficulty: Difficulty, count: PuzzleCount, seed: Int) {
+  var table = table_for(goal)
+  distances = model.distances(goal)
+  hardest = distances.values().max() else panic("the goal is always reached")
+  puzzles = choose(edit table, difficulty, count, seed)
+
+  available = distances.values().count(distance => suits(difficulty, distance, hardest))
+  expect puzzles.size == min(count, available)
+  expect Set.of(puzzles.map(puzzle => puzzle.position)).size == puzzles.size
+  expect puzzles.is_sorted_by(puzzle => puzzle.distance)
+  for puzzle in puzzles {
+    expect distances.get(in_model_form(table.board, puzzle.position)) == puzzle.distance
+    expect suits(difficulty, puzzle.distance, hardest)
+  }
+}
+
+test "a sheet is full, has no repeats, and has the model's distances" (
+  sketch: model.Sketch,
+  difficulty: Difficulty,
+  count: PuzzleCount,
+  seed: Int,
+) {
+  expect_fair_sheet(sketch.goal(), difficulty, count, seed)
+}
+
+test "a sheet can have every position of a level, even the hardest" {
+  expect_fair_sheet("123/45.", :moves(each(1, 14, 20, 21, 22)), 100, 1)
+}
+
+test "a mixed sheet has every grade, and its seed decides it" {
+  var table = table_for("123/45.")
+  puzzles = choose(edit table, :mixed, 4, 1)
+  expect puzzles.map(puzzle => grade_of(puzzle.distance, 21)) == Grade.all
+  expect choose(edit table, :mixed, 4, 1) == puzzles
+  expect choose(edit table, :mixed, 4, 2) != puzzles
+}
