@@ -5,6 +5,7 @@ import system
 import ./board { BadBoard, BadPosition, Board }
 import ./report
 import ./search
+import ./sheet { Difficulty, Grade, PuzzleCount }
 import ./solver
 import ./table_file { BadTable, Table }
 
@@ -13,12 +14,30 @@ type Command =
   | build(board: cli.File, table: cli.File)  // search, and write the table
   | hint(board: cli.File, table: cli.File, position: Text)  // show the next move
   | solve(board: cli.File, table: cli.File, position: Text)  // list a shortest solution
+  | sheet(board: cli.File, table: cli.File, SheetOptions)  // print puzzles, the easiest first
   | check(board: cli.File, table: cli.File)  // check each page, and list the distances
 
+data SheetOptions {
+  grade: Grade?,           // only puzzles of this grade
+  moves: MoveCount?,       // only puzzles that take exactly N moves
+  count: PuzzleCount = 8,  // how many puzzles
+  seed: Int?,              // repeat the sheet that has this seed
+  answers: Bool,           // add a page of solutions
+} where grade is none or moves is none, "give --grade or --moves, but not both"
+
+type MoveCount = Int where it >= 1
+
 Command is cli.Cli
+SheetOptions is cli.Cli { grade as "--grade" }
+
+fn SheetOptions.difficulty(self) -> Difficulty {
+  if @grade is some(grade) { return :grade(grade) }
+  if @moves is some(count) { :moves(count) } else { :mixed }
+}
 
 type WouldOverwrite { name: Text }
 type Unsolvable {}
+type NoPuzzles { hardest: Int }
 
 fn read_board(file: cli.File) -> Board { Board.parse(io.read_text(file.path())) }
 
@@ -51,6 +70,18 @@ fn advise(take table: Table, typed: Str, help: Help) -> Text {
   }
 }
 
+fn make_sheet(take table: Table, options: SheetOptions) -> Text {
+  seed = options.seed else Random.below(1_000_000)
+  hardest = table.levels.size - 1
+  puzzles = sheet.choose(edit table, options.difficulty(), options.count, seed)
+  if puzzles.is_empty() { fail NoPuzzles { hardest } }
+
+  var text = report.puzzle_sheet(table.board, puzzles, hardest, seed)
+  if puzzles.size < options.count { text.add("\nThe board has no other puzzles like these.\n") }
+  if options.answers { text.add(report.answer_page(table.board, puzzles)) }
+  text
+}
+
 fn check(table: Table) -> Text {
   table.check_every_page()
   "All {table.page_count.with_commas()} pages are sound.\n"
@@ -64,6 +95,7 @@ fn run(command: Command) -> Text {
     :build(board, table) => build(read_board(board), table)
     :hint(board, table, position) => advise(open_table(board, table), position, :next_move)
     :solve(board, table, position) => advise(open_table(board, table), position, :whole_solution)
+    :sheet(board, table, options) => make_sheet(open_table(board, table), options)
     :check(board, table) => check(open_table(board, table))
   }
 }
@@ -81,6 +113,10 @@ fn main() -> u8 {
   io.write_stdout(run(command)) catch failure {
     return match failure {
       Unsolvable(_) => complain(no_answer, "no moves lead from this position to the goal")
+      NoPuzzles(found) => complain(
+        no_answer,
+        "the board has no such puzzles. Its hardest takes {report.count_moves(found.hardest)}",
+      )
       BadPosition(reason) => complain(bad_input, "{reason}")
       BadBoard(reason) => complain(bad_input, "{reason}")
       WouldOverwrite(file) =>

@@ -24,7 +24,12 @@ fn refuses(exit_code: u8, message: Str) -> CommandResult {
 
 // Each command that reads the table.
 fn each_reader(board: Str) -> Text {
-  each("check {board} table", "hint {board} table 123/.45", "solve {board} table 123/.45")
+  each(
+    "check {board} table",
+    "hint {board} table 123/.45",
+    "solve {board} table 123/.45",
+    "sheet {board} table",
+  )
 }
 
 test "a build replaces an old table, and check lists its distances" with scenarios {
@@ -65,6 +70,50 @@ test "a solved, impossible or mistyped position gets no move" with scenarios {
     expect run_command("{command} 213/45.")
       == refuses(1, "no moves lead from this position to the goal")
     expect run_command("{command} 123/46.") == refuses(2, "the board has no tile called '6'")
+  })
+}
+
+test "a sheet shows the goal, the puzzles and their answers" with scenarios {
+  with_table(() => {
+    write_file("row", "A . . #")
+    expect run_command("build row table").exit_code == 0
+    expect run_command("sheet row table --seed 7 --answers") == prints("""
+      SLIDING PUZZLES (seed 7)
+
+      A move slides one tile one square into a gap (.). Walls (#) stay put.
+      Each puzzle shows the fewest moves that reach this goal:
+
+      +---------+
+      | A . . # |
+      +---------+
+
+      1. medium      2. expert
+      1 move         2 moves
+      +---------+    +---------+
+      | . A . # |    | . . A # |
+      +---------+    +---------+
+
+      The board has no other puzzles like these.
+      \u{c}
+      ANSWERS
+
+      1. A left
+
+      2. A left, A left
+
+      """)
+  })
+}
+
+test "a sheet has the chosen difficulty, or is refused" with scenarios {
+  with_table(() => {
+    expect run_command("sheet five table --moves 9 --count 5").stdout.count("9 moves") == 5
+    expect run_command("sheet five table --grade hard").stdout.count(". hard") == 8
+    expect run_command("sheet five table --moves 22")
+      == refuses(1, "the board has no such puzzles. Its hardest takes 21 moves")
+
+    mistake = each("--moves 0", "--count 0", "--count 101", "--moves 3 --grade easy")
+    expect run_command("sheet five table {mistake}").exit_code == 2
   })
 }
 

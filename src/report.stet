@@ -1,8 +1,10 @@
 // What the commands print.
 import ./board { Board }
+import ./layout { Block, framed }
 import ./moves { Move, after_move, describe }
 import ./numbering { Kind }
 import ./search { Level }
+import ./sheet { Puzzle, grade_of }
 
 pub fn count_moves(count: Int) -> Text { count.with_noun("move", "moves") }
 
@@ -48,4 +50,32 @@ fn describe_all(board: Board, start: [Kind], steps: [Move]) -> List<Text> {
   }
 
   described
+}
+
+pub fn puzzle_sheet(board: Board, puzzles: [Puzzle], hardest: Int, seed: Int) -> Text {
+  var cards = List<Block>()
+  for index, puzzle in puzzles {
+    distance = puzzle.solution.size
+    title: Block = ["{index + 1}. {grade_of(distance, hardest).name}", count_moves(distance)]
+    cards.push(title + framed(board.picture(puzzle.position)))
+  }
+
+  has_walls = board.spots.size < board.height * board.width
+  walls = if has_walls { " Walls (#) stay put." } else { "" }
+  "SLIDING PUZZLES (seed {seed})\n\n"
+    + "A move slides one tile one square into a gap (.).{walls}\n"
+    + "Each puzzle shows the fewest moves that reach this goal:\n"
+    + layout.grid([framed(board.picture(board.goal))])
+    + layout.grid(cards)
+}
+
+// Begins with a form feed, so that a printer keeps the answers off the puzzles' page.
+pub fn answer_page(board: Board, puzzles: [Puzzle]) -> Text {
+  var text = "\u{c}\nANSWERS\n"
+  for index, puzzle in puzzles {
+    steps = describe_all(board, puzzle.position, puzzle.solution)
+    text.add("\n" + layout.wrapped_list("{index + 1}.", steps))
+  }
+
+  text
 }

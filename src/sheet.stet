@@ -1,9 +1,10 @@
 // Chooses the puzzles for a sheet.
 import random { Rng }
+import ./moves { Move }
 import ./numbering { Position }
 import ./search { Level, examples_per_level }
 import ./solver
-import ./table_file { Table }
+import ./table_file { BadTable, Table }
 
 // With no more than this, a level's examples can always fill a sheet.
 pub type PuzzleCount = Int where 1 <= it <= examples_per_level
@@ -12,7 +13,7 @@ pub type PuzzleCount = Int where 1 <= it <= examples_per_level
 pub type Grade = easy | medium | hard | expert
 
 pub type Difficulty = mixed | grade(Grade) | moves(Int)
-pub data Puzzle { position: Position, distance: Size }
+pub data Puzzle { position: Position, solution: List<Move> }
 
 pub fn grade_of(distance: Int, hardest: Int) -> Grade {
   require 1 <= distance <= hardest
@@ -39,7 +40,9 @@ pub fn choose(
   var rng = random.new(seed), puzzles = List<Puzzle>()
   for distance in plan_distances(table.levels, difficulty, count) {
     position = fresh_position(edit table, distance, puzzles, edit rng)
-    puzzles.push(Puzzle { position, distance })
+    solution = solver.solve(edit table, position) else fail BadTable.inconsistent
+    if solution.size != distance { fail BadTable.inconsistent }
+    puzzles.push(Puzzle { position, solution })
   }
 
   puzzles

@@ -21,10 +21,10 @@ fn expect_fair_sheet(goal: Str, difficulty: Difficulty, count: PuzzleCount, seed
   available = distances.values().count(distance => suits(difficulty, distance, hardest))
   expect puzzles.size == min(count, available)
   expect Set.of(puzzles.map(puzzle => puzzle.position)).size == puzzles.size
-  expect puzzles.is_sorted_by(puzzle => puzzle.distance)
+  expect puzzles.is_sorted_by(puzzle => puzzle.solution.size)
   for puzzle in puzzles {
-    expect distances.get(in_model_form(table.board, puzzle.position)) == puzzle.distance
-    expect suits(difficulty, puzzle.distance, hardest)
+    expect distances.get(in_model_form(table.board, puzzle.position)) == puzzle.solution.size
+    expect suits(difficulty, puzzle.solution.size, hardest)
   }
 }
 
@@ -44,7 +44,7 @@ test "a sheet can have every position of a level, even the hardest" {
 test "a mixed sheet has every grade, and its seed decides it" {
   var table = table_for("123/45.")
   puzzles = choose(edit table, :mixed, 4, 1)
-  expect puzzles.map(puzzle => grade_of(puzzle.distance, 21)) == Grade.all
+  expect puzzles.map(puzzle => grade_of(puzzle.solution.size, 21)) == Grade.all
   expect choose(edit table, :mixed, 4, 1) == puzzles
   expect choose(edit table, :mixed, 4, 2) != puzzles
 }

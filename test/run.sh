@@ -17,3 +17,16 @@ expect_text '   53           18'
 
 # Two bits for each position come to 119,750,400 bytes. All the rest adds under one percent.
 test "$(wc -c < table)" -lt 120947904
+
+"$PROGRAM" sheet board table --moves 53 --count 100 > out
+test "$(grep -o '53 moves' out | wc -l)" -eq 18
+
+# Play the sheet's first puzzle to its end, by feeding each hint's picture back in.
+position=$(grep '^|' out | sed -n 4,6p | cut -d '|' -f 2)
+for left in $(seq 52 -1 1); do
+  "$PROGRAM" hint board table "$position" > out
+  expect_text "That leaves $left move"
+  position=$(tail -n 3 out)
+done
+"$PROGRAM" hint board table "$position" > out
+expect_text 'That solves it.'
