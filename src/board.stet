@@ -18,6 +18,7 @@ pub type Board {
   pub readonly goal: Position,
   pub readonly numbering: Numbering,
 }
+  claim @numbering.covers(@goal) and @spots.size == @goal.size
 
 pub type BadBoard =
   | uneven_row(line: Int, found: Int, expected: Int)
@@ -141,6 +142,8 @@ fn Board.split_row(self, row: Str) -> List<Text> {
 
 // Reads a position such as "1 2 3/4 . 5", whose rows end at a slash or at the end of a line.
 pub fn Board.parse_position(self, text: Str) -> Position {
+  claim if succeeds { @numbering.covers(result) }
+
   rows = text.replace("\n", "/").split('/').map(row => @split_row(row)).filter(row => row.size > 0)
   if rows.size != @height or rows.any(row => row.size != @width) {
     fail BadPosition.wrong_shape(@height, @width)

@@ -1,6 +1,6 @@
 // The rule of the game: a tile slides one square, into a gap.
 import ./board { Board, Spot, gap }
-import ./numbering { Kind, Position }
+import ./numbering { Kind, Position, same_pieces }
 
 // The tile on the square `from` slides to the square `to`.
 pub data Move { from: Size, to: Size }
@@ -24,6 +24,8 @@ pub fn legal_moves(board: Board, position: [Kind]) -> List<Move> {
 }
 
 pub fn after_move(position: [Kind], move: Move) -> Position {
+  claim same_pieces(result, position)
+
   var next = copy position
   next.swap(move.from, move.to)
   next

@@ -73,6 +73,8 @@ const walks_per_puzzle = 20
 // A random walk can end at any position, but at the greatest distances it nearly always gets stuck
 // first. The level's examples are there for that.
 fn fresh_position(edit table: Table, distance: Size, taken: [Puzzle], edit rng: Rng) -> Position {
+  claim if succeeds { table.board.numbering.covers(result) }
+
   for _ in 0..walks_per_puzzle {
     position = solver.walk_outward(edit table, distance, edit rng) else continue
     if is_fresh(position, taken) { return position }

@@ -10,10 +10,14 @@ import ./table_file { BadTable, Table }
 data Choice { move: Move, mark: Mark }
 
 fn mark_of(edit table: Table, position: [Kind]) -> Mark {
+  proved require table.board.numbering.covers(position)
+
   table.mark(table.board.numbering.place_of(position))
 }
 
 fn choices_from(edit table: Table, position: [Kind]) -> List<Choice> {
+  proved require table.board.numbering.covers(position)
+
   legal_moves(table.board, position).map(move => {
     Choice { move, mark: mark_of(edit table, after_move(position, move)) }
   })
@@ -25,6 +29,8 @@ fn closer_move(mark: Mark, choices: [Choice]) -> Move? {
 
 // Returns a shortest solution, or none if the position can't be solved.
 pub fn solve(edit table: Table, start: [Kind]) -> List<Move>? {
+  proved require table.board.numbering.covers(start)
+
   if mark_of(edit table, start) == unreachable { return none }
 
   var position: Position = copy start
@@ -43,6 +49,8 @@ pub fn solve(edit table: Table, start: [Kind]) -> List<Move>? {
 
 // Makes random moves that each lead farther from the goal. Returns none at a dead end.
 pub fn walk_outward(edit table: Table, distance: Size, edit rng: Rng) -> Position? {
+  claim if succeeds and result is some(found) { table.board.numbering.covers(found) }
+
   var position = copy table.board.goal
   for reached in 1..=distance {
     farther = choices_from(edit table, position).filter(choice => choice.mark == mark_for(reached))
