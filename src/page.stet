@@ -10,9 +10,17 @@ const checksum_at = page_size - 8
 
 pub type Fault = damaged | other_board | misplaced
 
+pub spec fn is_sound(page: [u8], board_id: u64, number: Size) -> Bool {
+  page.size == page_size
+    and page.le64(payload_size) == board_id
+    and page.le64(number_at) == u64(number)
+    and page.le64(checksum_at) == crc.crc64_of(0, page[..checksum_at])
+}
+
 // A short payload is padded with zeros.
 pub fn seal(payload: [u8], board_id: u64, number: Size) -> List<u8> {
   require payload.size <= payload_size
+  claim is_sound(result, board_id, number) and result[..payload.size] == payload
 
   var page = copy payload
   page.grow_to(payload_size, 0)
@@ -24,6 +32,9 @@ pub fn seal(payload: [u8], board_id: u64, number: Size) -> List<u8> {
 
 // Returns the payload, if this is the page that was asked for and it's whole.
 pub fn unseal(page: [u8], board_id: u64, number: Size) -> [u8] {
+  claim succeeds == is_sound(page, board_id, number)
+  claim if succeeds { result == page[..payload_size] }
+
   if not is_whole(page) { fail Fault.damaged }
   if page.le64(payload_size) != board_id { fail Fault.other_board }
   if page.le64(number_at) != u64(number) { fail Fault.misplaced }
@@ -32,4 +43,17 @@ pub fn unseal(page: [u8], board_id: u64, number: Size) -> [u8] {
 
 fn is_whole(page: [u8]) -> Bool {
   page.size == page_size and page.le64(checksum_at) == crc.crc64(0, page[..checksum_at])
+}
+
+pub proof fn changed_byte_is_caught(page: [u8], board_id: u64, number: Size, at: Size, byte: u8) {
+  require is_sound(page, board_id, number), at < page_size, byte != page[at]
+  claim not is_sound(page.with_item_at(at, byte), board_id, number)
+
+  changed = page.with_item_at(at, byte)
+  if at < checksum_at {
+    prove changed[..checksum_at] == page[..checksum_at].with_item_at(at, byte)
+    crc.crc64_shows_change(0, page[..checksum_at], at, byte)
+  } else {
+    prove changed[..checksum_at] == page[..checksum_at]
+  }
 }
