@@ -33,10 +33,7 @@ pub proof fn one_move_changes_little(board: Board, position: [Kind], move: Move,
 
   // The move can be undone, so it can't lead more than one farther away.
   back = Move { from: move.to, to: move.from }
-  prove is_legal(board, slid(position, move), back)
-  prove slid(slid(position, move), back) == position
-  prove is_within(board, slid(position, move), count + 1)
-  prove not is_within(board, slid(position, move), count - 2)
+  prove is_legal(board, slid(position, move), back) and slid(slid(position, move), back) == position
 }
 
 pub proof fn some_move_is_closer(board: Board, position: [Kind], count: Int) {

@@ -33,10 +33,6 @@ pub fn legal_moves(board: Board, position: [Kind]) -> List<Move> {
 
   var found = List<Move>()
   for to in 0..position.size {
-    invariant every move: Move {
-      found.has(move) == (is_legal(board, position, move) and move.to < to)
-    }
-
     if position[to] != gap { continue }
     for from in 0..position.size {
       invariant every move: Move {

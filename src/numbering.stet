@@ -44,7 +44,8 @@ pub spec fn Numbering.covers(self, position: [Kind]) -> Bool {
   empties(@bags[@bags.size - 1], position)
 }
 
-// Returns none if the pieces have too many arrangements.
+// Returns none if the pieces have too many arrangements. For each piece of a kind, it repeats the
+// last stride's worth of bags with that piece added.
 pub fn Numbering.of(pieces: [Kind]) -> Numbering? {
   claim if result is some(made) { made.covers(pieces) and made.size() <= max_arrangements }
 
@@ -54,14 +55,12 @@ pub fn Numbering.of(pieces: [Kind]) -> Numbering? {
   var strides = [1; max_kinds]
   for kind in 0..max_kinds {
     invariant bags.size > 0
-    invariant every at in 0..bags.size { is_linked(bags, strides, at) }
-    invariant every at in 0..bags.size { is_counted(bags, strides, at) }
-    invariant has_none_from(bags, kind)
+
+    // So far, the last bag has all the pieces of the earlier kinds.
     invariant every done in 0..kind { bags[bags.size - 1].counts[done] == pieces.count_of(done) }
 
     strides[kind] = bags.size
     for added in 0..pieces.count(piece => piece == kind) {
-      invariant 1 <= strides[kind] <= bags.size
       invariant every at in 0..bags.size { is_linked(bags, strides, at) }
       invariant every at in 0..bags.size { is_counted(bags, strides, at) }
       invariant has_none_from(bags, kind + 1) and repeats(bags, strides[kind], kind)
@@ -87,8 +86,6 @@ pub fn Numbering.of(pieces: [Kind]) -> Numbering? {
         prove every at in 0..earlier.size { is_counted(bags, strides, at) } by {
           prove is_linked(earlier, strides, at) and is_counted(earlier, strides, at)
         }
-
-        prove is_counted(bags, strides, earlier.size)
       }
     }
   }
@@ -132,7 +129,6 @@ pub fn Numbering.place_of(self, position: [Kind]) -> Int {
 
   var bag = @bags.size - 1, place = 0
   for square, kind in position {
-    invariant 0 <= bag < @bags.size and empties(@bags[bag], position[square..])
     invariant 0 <= place and place + @bags[bag].arrangements <= max_arrangements
     invariant place + place_within(self, bag, position[square..])
       == place_within(self, @bags.size - 1, position)
@@ -140,7 +136,6 @@ pub fn Numbering.place_of(self, position: [Kind]) -> Int {
     proof first_piece_leaves_rest(self, bag, position[square..])
     proof starts_rise(self, bag, 0, kind)
     proof starts_rise(self, bag, kind + 1, max_kinds)
-    prove is_counted(@bags, @strides, bag)
     place += @bags[bag].starts[kind]
     bag -= @strides[kind]
   }

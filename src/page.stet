@@ -49,11 +49,5 @@ pub proof fn changed_byte_is_caught(page: [u8], board_id: u64, number: Size, at:
   require is_sound(page, board_id, number), at < page_size, byte != page[at]
   claim not is_sound(page.with_item_at(at, byte), board_id, number)
 
-  changed = page.with_item_at(at, byte)
-  if at < checksum_at {
-    prove changed[..checksum_at] == page[..checksum_at].with_item_at(at, byte)
-    crc.crc64_shows_change(0, page[..checksum_at], at, byte)
-  } else {
-    prove changed[..checksum_at] == page[..checksum_at]
-  }
+  if at < checksum_at { crc.crc64_shows_change(0, page[..checksum_at], at, byte) }
 }

@@ -56,7 +56,6 @@ pub proof fn hint_is_one_closer(board: Board, position: [Kind], count: Size, cho
   }
 
   distances.some_move_is_closer(board, position, count)
-  prove any choice in choices { takes(board, slid(position, choice.move), count - 1) }
 }
 
 // Returns a shortest solution, or none if the position can't be solved.

@@ -70,7 +70,6 @@ proof fn place_with_one_more(numbering: Numbering, bag: Int, position: [Kind], n
       + start_of(numbering, bag - position.sum(kind => numbering.strides[kind]), next)
 
   if position.size > 0 {
-    prove (position + [next])[1..] == position[1..] + [next]
     place_with_one_more(numbering, bag - numbering.strides[position[0]], position[1..], next)
   }
 }
@@ -87,23 +86,11 @@ proof fn first_piece_leaves_rest(numbering: Numbering, bag: Int, position: [Kind
   }
 
   prove is_linked(numbering.bags, numbering.strides, bag)
-  prove is_counted(numbering.bags, numbering.strides, bag)
-
-  if position.size > 0 {
-    prove position == [position[0]] + position[1..]
-    prove every kind in 0..max_kinds {
-      position.count_of(kind) == position[1..].count_of(kind) + Int(kind == position[0])
-    }
-
-    prove numbering.bags[bag].counts[position[0]] > 0
-  }
 }
 
 proof fn starts_rise(numbering: Numbering, bag: Int, low: Int, high: Int) {
   require 0 <= bag < numbering.bags.size, 0 <= low <= high <= max_kinds
   claim numbering.bags[bag].starts[low] <= numbering.bags[bag].starts[high]
-
-  prove is_counted(numbering.bags, numbering.strides, bag)
 
   if low < high { starts_rise(numbering, bag, low, high - 1) }
 }
@@ -112,12 +99,8 @@ proof fn place_is_in_range(numbering: Numbering, bag: Int, position: [Kind]) {
   require 0 <= bag < numbering.bags.size, empties(numbering.bags[bag], position)
   claim 0 <= place_within(numbering, bag, position) < numbering.bags[bag].arrangements
 
-  first_piece_leaves_rest(numbering, bag, position)
-  prove is_counted(numbering.bags, numbering.strides, bag)
   if position.size > 0 {
     place_is_in_range(numbering, bag - numbering.strides[position[0]], position[1..])
-    starts_rise(numbering, bag, 0, position[0])
-    starts_rise(numbering, bag, position[0] + 1, max_kinds)
   }
 }
 
@@ -131,7 +114,6 @@ proof fn place_decides_position(numbering: Numbering, bag: Int, a: [Kind], b: [K
   first_piece_leaves_rest(numbering, bag, b)
   if bag > 0 {
     place_is_in_range(numbering, bag - numbering.strides[a[0]], a[1..])
-    place_is_in_range(numbering, bag - numbering.strides[b[0]], b[1..])
     if a[0] == b[0] {
       place_decides_position(numbering, bag - numbering.strides[a[0]], a[1..], b[1..])
     } else {
