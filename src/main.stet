@@ -110,7 +110,7 @@ const bad_table: u8 = 3
 
 fn main() -> u8 {
   command = cli.read<Command>("slide") catch e { return cli.report(e) }
-  io.write_stdout(run(command)) catch failure {
+  io.with_stdout(print => print(run(command))) catch failure {
     return match failure {
       Unsolvable(_) => complain(no_answer, "no moves lead from this position to the goal")
       NoPuzzles(found) => complain(

@@ -172,3 +172,11 @@ test "two commands at once act as if one ran after the other" with scenarios {
     check_concurrent("build twins table", each("build five table", "check five table"))
   })
 }
+
+test "a reader that goes away ends the tool quietly" with scenarios {
+  with_table(() => {
+    process = scenarios.start_command("sheet five table")
+    process.close_output()
+    expect process.wait_for_exit(1m) == 141
+  })
+}
