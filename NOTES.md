@@ -15,4 +15,22 @@
 4. A position is called impossible only if no moves lead from it to the goal.
 5. A table made for another board, or a damaged page, never supplies an answer.
 6. A puzzle on a sheet takes exactly as many moves as the sheet says, and is on it only once.
-7. A build that fails or is cut off leaves the old table as it was.
+7. A build that fails or is cut off never leaves half a table.
+
+## Other rules
+- The grades are the four quarters of the way from the goal to the board's hardest position. A board
+  whose hardest takes under four moves lacks some grades.
+- A sheet never has the goal as a puzzle. If the board has fewer puzzles than were asked for, the
+  sheet has them all, and says so.
+- Spacing and comments in a board's file don't matter. Any other change, even to a label or its
+  case, makes another board, which needs its own table. Labels are ASCII.
+- A tile that has look-alikes is named with its row and column, counted from 1 at the top left,
+  including walls.
+- A hint reads the pages along a whole solution, and a sheet those that it comes across. Damage to
+  one of those stops the command with nothing printed. Damage elsewhere doesn't, unless it's in the
+  header or changes the file's size.
+- The checks catch accidents. They don't stop someone who forges a table on purpose.
+- Besides its marks, a table keeps the number of positions at each distance and up to 100 examples of
+  each, so that even the hardest sheets come at once. That's why a sheet has at most 100 puzzles.
+- `build` replaces only an empty file or one that begins like a table. A table whose first bytes are
+  damaged has to be deleted by hand.

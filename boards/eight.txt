@@ -1,0 +1,4 @@
+// The classic eight puzzle.
+1 2 3
+4 5 6
+7 8 .
