@@ -1,3 +1,5 @@
+import ./model
+
 const walled = "A A #\nB . 10"
 
 test "a picture gives the squares, the kinds and the goal" {
@@ -24,6 +26,25 @@ test "a bad board is refused with its reason" {
   expect Board.parse("A B C D E F G H I J K K .") fails :too_many_arrangements
   expect Board.parse("A" + " .".repeat(64)) fails :too_many_squares
   expect Board.parse("A # #" + " .".repeat(63)).numbering.size() == 64
+}
+
+test "a board is accepted exactly when it's within the limit" (seed: Int) {
+  goal = model.drawn_goal(seed, limit: 5_000_000_000)
+  pieces = goal.char_list().filter(char => char is not '/' | '#')
+  if model.arrangements(pieces, limit: 500_000_000) is some(count) {
+    expect Board.parse(model.board_file(goal)).numbering.size() == count
+  } else {
+    expect Board.parse(model.board_file(goal)) fails :too_many_arrangements
+  }
+}
+
+// So a table's header, which holds the description, tells its board from every other.
+test "a board reads back from its description" (seed: Int) {
+  goal = model.drawn_goal(seed, limit: 500_000_000)
+  board = Board.parse(model.board_file(goal).replace("B", each("B", "a", "B12")))
+  again = Board.parse(board.description())
+  expect (again.height, again.width, again.spots) == (board.height, board.width, board.spots)
+  expect (again.labels, again.goal) == (board.labels, board.goal)
 }
 
 test "a position can be written in several ways" {

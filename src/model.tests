@@ -1,5 +1,6 @@
 // A slow and obvious model of the game, which uses none of the program's code. A position is a text
 // such as "12#/3.A", with a character for each square.
+import random
 
 pub table Square | text: Str {
   gap            | "."
@@ -32,12 +33,19 @@ pub table Direction | rows: Int | columns: Int {
   right             | 0         | 1
 }
 
+// Returns none off the board.
+pub fn square_at(position: Str, row: Int, column: Int) -> Char? {
+  width = position.find_or_end('/')
+  if not (0 <= column < width) { return none }
+  Char(try position.get(row * (width + 1) + column))
+}
+
 // Returns none unless there's a tile at this row and column, and a gap for it to slide into.
 pub fn slide(position: Str, row: Int, column: Int, direction: Direction) -> Text? {
-  var grid = position.split('/').map(line => line.char_list())
-  tile = grid[row][column]
   (to_row, to_column) = (row + direction.rows, column + direction.columns)
-  if tile is '.' | '#' or grid.get(to_row)?.get(to_column) != '.' { return none }
+  tile = try square_at(position, row, column)
+  if tile is '.' | '#' or square_at(position, to_row, to_column) != '.' { return none }
+  var grid = position.split('/').map(line => line.char_list())
   grid[to_row][to_column] = tile
   grid[row][column] = '.'
   grid.map(line => line.map(char => "{char}").join("")).join("/")
@@ -63,4 +71,36 @@ pub fn distances(goal: Str) -> Map<Text, Int> {
   }
 
   found
+}
+
+// The textbook count of the ways to set out some pieces, n! / (a! b! …), or none past `limit`.
+pub fn arrangements(pieces: [Char], limit: Int) -> Int? {
+  var total = 1
+  for placed, piece in pieces {
+    total = total * (placed + 1) / pieces[..=placed].count(other => other == piece)
+    if total > limit { return none }
+  }
+
+  total
+}
+
+// Draws a board of up to 64 squares with walls among them, and up to `limit` arrangements. It
+// begins as nearly all gaps or nearly all look-alikes, and gets as many other pieces as fit.
+pub fn drawn_goal(seed: Int, limit: Int) -> Text {
+  var rng = random.new(seed)
+  longest_side = [3, 4, 6, 10][rng.below(4)]
+  (height, width) = (1 + rng.below(longest_side), 2 + rng.below(longest_side - 1))
+  walls = rng.below(height * width / 3 + 1)
+  var pieces = List.filled((height * width - walls).clamp(2, 64), ['.', 'A'][rng.below(2)])
+  pieces[0] = if pieces[1] == '.' { 'A' } else { '.' }
+
+  choices = "..ABCDEFGHIJK".first_bytes(4 + rng.below(10)).char_list()
+  for at in 2..pieces.size {
+    changed = pieces[..at] + [choices[rng.below(choices.size)]] + pieces[at + 1..]
+    if arrangements(changed, limit) is not none { pieces = changed }
+  }
+
+  pieces.grow_to(height * width, '#')
+  rng.shuffle(edit pieces)
+  pieces.chunks(width).map(row => row.map(char => "{char}").join("")).join("/")
 }

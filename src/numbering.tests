@@ -1,3 +1,7 @@
+import random
+import ./board { Board }
+import ./model
+
 fn pieces_of(counts: [Int]) -> Position {
   var pieces = List<Kind>()
   for kind, count in counts { pieces.grow_by(count, kind) }
@@ -46,12 +50,8 @@ test "the places list every arrangement once, in dictionary order" {
   }
 }
 
-test "a cursor agrees with the plain numbering, wherever it was before" (
-  pieces: List<Kind>,
-  visits: List<(u32, u8, u8)>,
-) {
-  kept = pieces.first_items(11) + [0]  // Twelve pieces never have too many arrangements.
-  numbering = Numbering.of(kept) else panic("there are at most 12! arrangements")
+fn expect_cursor_agrees(pieces: [Kind], visits: [(u32, u8, u8)]) {
+  numbering = Numbering.of(pieces) else panic("the pieces are within the limit")
   var cursor = numbering.cursor()
   for (number, first, second) in visits {
     place = Int(number) % numbering.size()
@@ -59,9 +59,28 @@ test "a cursor agrees with the plain numbering, wherever it was before" (
     var position = numbering.position_at(place)
     for square, kind in position { expect ((cursor.gaps >> square) & 1 == 1) == (kind == 0) }
 
-    (a, b) = (Int(first) % kept.size, Int(second) % kept.size)
+    (a, b) = (Int(first) % pieces.size, Int(second) % pieces.size)
     if a == b { continue }
     position.swap(a, b)
     expect cursor.place_after_swap(numbering, min(a, b), max(a, b)) == numbering.place_of(position)
   }
+}
+
+test "a cursor agrees with the plain numbering, wherever it was before" (
+  pieces: List<Kind>,
+  visits: List<(u32, u8, u8)>,
+) {
+  // Twelve pieces never have too many arrangements.
+  expect_cursor_agrees(pieces.first_items(11) + [0], visits)
+}
+
+test "a cursor agrees with the plain numbering on up to 64 pieces" (seed: Int) {
+  board = Board.parse(model.board_file(model.drawn_goal(seed, limit: 500_000_000)))
+  var rng = random.new(seed), visits = List<(u32, u8, u8)>(), place = 0
+  for _ in 0..100 {
+    place += rng.below(1 << rng.below(25))  // A short step keeps more of the cursor's sums.
+    visits.push((u32(place), u8(rng.below(256)), u8(rng.below(256))))
+  }
+
+  expect_cursor_agrees(board.goal, visits)
 }

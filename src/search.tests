@@ -1,10 +1,10 @@
 import ./fixtures { in_model_form }
 import ./model
 
-fn expect_same_as_model(goal: Str) {
+fn expect_same_as_model(goal: Str, words_per_strip: Size = 512) {
   board = Board.parse(model.board_file(goal))
   distances = model.distances(goal)
-  survey = explore(board)
+  survey = explore(board, words_per_strip)
 
   var expected = List.filled(board.numbering.size(), 3), counts = List<Int>()
   for position, distance in distances {
@@ -28,6 +28,11 @@ test "every mark is the model's distance modulo three, or unreachable" (sketch: 
   expect_same_as_model(sketch.goal())
 }
 
+test "boards of up to 64 squares match the model, in strips of any size" (seed: Int, words: u8) {
+  set_time_limit(120s)
+  expect_same_as_model(model.drawn_goal(seed, limit: 5040), 1 + words % 3)
+}
+
 test "odd boards match the model too" {
   expect_same_as_model(
     each(
@@ -36,6 +41,16 @@ test "odd boards match the model too" {
       "AAB/BCC/C..",                       // Some levels have more positions than examples.
       "AAB/C#B/CA.",                       // The tiles go round a ring.
       "......../".repeat(7) + ".......A",  // It has the most squares allowed.
+    )
+  )
+}
+
+test "wide boards with walls and look-alikes match the model" {
+  expect_same_as_model(
+    each(
+      "A....#..../.###.#.##./.#B....#../.#.##.##.#/.........A",  // Most squares are gaps.
+      "AAAAAAAAA/A#AAAAA#A/AAAA#AAAA/AAAAAAAA./#AAAAAAB#",       // Most are tiles.
+      "AAAAAAAA/".repeat(7) + "AAAAAA..",                        // The gaps use the highest bits.
     )
   )
 }
