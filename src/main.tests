@@ -1,8 +1,11 @@
 // These tests run the real main on a simulated machine.
+import random
 import server/scenarios {
   CommandResult, check_all_or_nothing, check_concurrent, read_file, read_file_bytes, run_command,
   write_file,
 }
+import ./model
+import ./printed { follow, follow_all, moves_text, spelled }
 
 const five = "1 2 3\n4 5 .\n"
 const twins = "A A #\nB . .\n"
@@ -21,6 +24,8 @@ fn prints(stdout: Str) -> CommandResult { CommandResult { stdout } }
 fn refuses(exit_code: u8, message: Str) -> CommandResult {
   CommandResult { exit_code, stderr: "slide: {message}\n" }
 }
+
+fn impossible() -> CommandResult { refuses(1, "no moves lead from this position to the goal") }
 
 // Each command that reads the table.
 fn each_reader(board: Str) -> Text {
@@ -67,8 +72,7 @@ test "a solved, impossible or mistyped position gets no move" with scenarios {
   with_table(() => {
     command = "{each("hint", "solve")} five table"
     expect run_command("{command} 123/45.") == prints("This position is the goal already.\n")
-    expect run_command("{command} 213/45.")
-      == refuses(1, "no moves lead from this position to the goal")
+    expect run_command("{command} 213/45.") == impossible()
     expect run_command("{command} 123/46.") == refuses(2, "the board has no tile called '6'")
   })
 }
@@ -103,6 +107,104 @@ test "a sheet shows the goal, the puzzles and their answers" with scenarios {
 
       """)
   })
+}
+
+// Runs a scene on a machine that has the goal's board and its table.
+fn with_table_for(goal: Str, scene: fn()) {
+  scenarios.run(main, autostart: false, files: [("board", spelled(goal))], () => {
+    expect run_command("build board table").exit_code == 0
+    scene()
+  })
+}
+
+fn advice(command: Str, position: Str) -> CommandResult {
+  run_command("{command} board table '{spelled(position).replace("\n", "/")}'")
+}
+
+fn expect_true_hint(position: Str, distances: Map<Text, Int>) {
+  lines = advice("hint", position).stdout.lines().map(line => "{line}")
+  (move, outlook) = lines[0].trim_prefix("Slide ").cut_text(". ")
+  next = follow(position, move) else panic("'{move}' can't be played on {position}")
+  left = distances[position] - 1
+  expect distances[next] == left
+  expect outlook == if left == 0 { "That solves it." } else { "That leaves {moves_text(left)}." }
+  expect printed.position_in(lines[2..].map(line => line[..])) == next
+}
+
+fn expect_true_solution(position: Str, goal: Str, distance: Int) {
+  lines = advice("solve", position).stdout.lines().map(line => "{line.trim()}")
+  expect lines[0] == "The shortest solution takes {moves_text(distance)}."
+  expect lines.size == 1 + distance
+  steps = List.filled_by(distance, done => "{lines[done + 1].trim_prefix("{done + 1}. Slide ")}")
+  expect follow_all(position, steps) == goal
+}
+
+// Tries the hardest position, some other solvable ones, and some that are set out at random.
+fn expect_true_advice(goal: Str, seed: Int) {
+  distances = model.distances(goal)
+  solvable = distances.keys()
+  var rng = random.new(seed), positions = copy solvable.last_items(1)
+  for _ in 0..3 {
+    positions.push(solvable[rng.below(solvable.size)])
+    positions.push(model.shuffled(goal, edit rng))
+  }
+
+  with_table_for(goal, () => {
+    for position in positions {
+      match distances.get(position) {
+        none => expect advice("hint", position) == advice("solve", position) == impossible()
+        some(0) => expect advice("hint", position) == prints("This position is the goal already.\n")
+        some(distance) => {
+          expect_true_hint(position, distances)
+          expect_true_solution(position, goal, distance)
+        }
+      }
+    }
+  })
+}
+
+fn expect_true_sheet(goal: Str, count: Int, seed: Int) {
+  distances = model.distances(goal)
+  hardest = distances.values().max() else panic("the goal is always reached")
+  with_table_for(goal, () => {
+    result = run_command("sheet board table --answers --count {count} --seed {seed}")
+    expect result.exit_code == if hardest == 0 { 1 } else { 0 }
+    if hardest == 0 { return }
+
+    (sheet, some(answer_page)) = result.stdout.cut('\u{c}') else panic("the answers begin a page")
+    cards = printed.cards_on(sheet, height: goal.count("/") + 1)
+    answers = printed.answers_on(answer_page)
+    expect cards[0].position == goal
+    expect cards.size - 1 == answers.size == min(count, distances.size - 1)
+    expect Set.of(cards.map(card => card.position)).size == cards.size
+    for number in 1..cards.size {
+      card = cards[number]
+      distance = distances[card.position]
+      grade = ["easy", "medium", "hard", "expert"][(4 * distance - 1) / hardest]
+      expect (card.title, card.moves) == ("{number}. {grade}", moves_text(distance))
+      expect answers["{number}."].size == distance
+      expect follow_all(card.position, answers["{number}."]) == goal
+    }
+  })
+}
+
+test "printed hints and solutions can be played, and are the shortest" (seed: Int) with scenarios {
+  set_time_limit(120s)
+  expect_true_advice(model.drawn_goal(seed, limit: 1000), seed)
+}
+
+test "a printed sheet is true, and its answers can be played" (seed: Int, count: u8)
+    with scenarios {
+  set_time_limit(120s)
+  expect_true_sheet(model.drawn_goal(seed, limit: 1000), 1 + count % 20, seed)
+}
+
+test "a yard with walls and look-alikes gets true advice" with scenarios {
+  expect_true_advice("AA#B/A..B/#CB#", seed: 1)
+}
+
+test "a yard with walls and look-alikes gets a true sheet of the largest size" with scenarios {
+  expect_true_sheet("AA#B/A..B/#CB#", count: 100, seed: 1)
 }
 
 test "a sheet has the chosen difficulty, or is refused" with scenarios {

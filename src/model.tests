@@ -73,6 +73,17 @@ pub fn distances(goal: Str) -> Map<Text, Int> {
   found
 }
 
+// The same pieces between the same walls, in any order.
+pub fn shuffled(position: Str, edit rng: random.Rng) -> Text {
+  var pieces = position.char_list().filter(char => char is not '/' | '#'), text = ""
+  rng.shuffle(edit pieces)
+  for char in position.chars {
+    text.push_char(if char is '/' | '#' { char } else { pieces.remove(0) })
+  }
+
+  text
+}
+
 // The textbook count of the ways to set out some pieces, n! / (a! b! …), or none past `limit`.
 pub fn arrangements(pieces: [Char], limit: Int) -> Int? {
   var total = 1
