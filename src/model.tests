@@ -51,6 +51,18 @@ pub fn slide(position: Str, row: Int, column: Int, direction: Direction) -> Text
   grid.map(line => line.map(char => "{char}").join("")).join("/")
 }
 
+// The positions that are a move away.
+pub fn neighbors(position: Str) -> List<Text> {
+  var found = List<Text>()
+  for row, line in position.split('/').list() {
+    for column in 0..line.size {
+      found.append(Direction.all.filter_map(direction => slide(position, row, column, direction)))
+    }
+  }
+
+  found
+}
+
 // The fewest moves between the goal and each position that can be reached.
 pub fn distances(goal: Str) -> Map<Text, Int> {
   var found = Map<Text, Int>(), waiting = Deque<Text>()
@@ -58,15 +70,10 @@ pub fn distances(goal: Str) -> Map<Text, Int> {
   waiting.push_back(goal)
   while waiting.pop_front() is some(position) {
     distance = found.get(position) else panic("it was found before it was queued")
-    for row, line in position.split('/').list() {
-      for column in 0..line.size {
-        for direction in Direction.all {
-          if slide(position, row, column, direction) is some(next) and not found.has(next) {
-            found[next] = distance + 1
-            waiting.push_back(next)
-          }
-        }
-      }
+    for next in neighbors(position) {
+      if found.has(next) { continue }
+      found[next] = distance + 1
+      waiting.push_back(next)
     }
   }
 

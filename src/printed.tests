@@ -34,6 +34,15 @@ pub fn follow_all(start: Str, steps: [Text]) -> Text? {
   position
 }
 
+// The numbered moves that `solve` lists below its first line.
+pub fn steps_in(solution: Str) -> List<Text> {
+  lines = solution.lines()
+  List.filled_by(
+    lines.size - 1,
+    done => "{lines[done + 1].trim().trim_prefix("{done + 1}. Slide ")}",
+  )
+}
+
 pub fn moves_text(count: Int) -> Text {
   if count == 1 { "1 move" } else { "{count} moves" }
 }
