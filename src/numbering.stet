@@ -5,7 +5,7 @@
 // on the way, a Numbering knows how many of its arrangements begin with each kind. A place is then
 // a sum of one such number for each square.
 
-part cursor, proofs/numbering
+part cursor, proofs/cursor, proofs/numbering
 
 pub const max_arrangements = 500_000_000
 pub const max_squares = 64
@@ -42,6 +42,11 @@ pub type Numbering { bags: List<Bag>, strides: [Int; max_kinds] }
 // The position is an arrangement of the pieces that this was made for.
 pub spec fn Numbering.covers(self, position: [Kind]) -> Bool {
   empties(@bags[@bags.size - 1], position)
+}
+
+// The place of a position that this covers.
+pub spec fn Numbering.place(self, position: [Kind]) -> Int {
+  place_within(self, @bags.size - 1, position)
 }
 
 // Returns none if the pieces have too many arrangements. For each piece of a kind, it repeats the
@@ -113,6 +118,8 @@ fn next_bag(bags: [Bag], strides: [Int; max_kinds], counts: [Int; max_kinds]) ->
 
 // The kind that the bag's arrangement at this place begins with.
 fn Bag.first_kind(self, place: Int) -> Kind {
+  claim place < @starts[result + 1] and (result == 0 or @starts[result] <= place)
+
   var kind: Kind = 0
   while @starts[kind + 1] <= place { kind += 1 }
   kind
@@ -124,7 +131,7 @@ pub fn Numbering.size(self) -> Int { @bags[@bags.size - 1].arrangements }
 pub fn Numbering.place_of(self, position: [Kind]) -> Int {
   proved require @covers(position)
   claim never panics
-  claim result == place_within(self, @bags.size - 1, position)
+  claim result == @place(position)
   claim 0 <= result < @size() by { place_is_in_range(self, @bags.size - 1, position) }
 
   var bag = @bags.size - 1, place = 0
@@ -147,7 +154,7 @@ pub fn Numbering.position_at(self, place: Int) -> Position {
   require 0 <= place < @size()
   claim never panics
   claim terminates
-  claim @covers(result) and place_within(self, @bags.size - 1, result) == place
+  claim @covers(result) and @place(result) == place
 
   var position = List<Kind>(), bag = @bags.size - 1, rest = place
   while bag > 0 {
