@@ -30,6 +30,17 @@ pub spec fn Cursor.fits(self, numbering: Numbering) -> Bool {
   is_filled(self, numbering, @squares) and has_no_stray_gaps(self)
 }
 
+pub proof fn cursor_is_at_arrangement(cursor: Cursor, numbering: Numbering) {
+  require cursor.fits(numbering)
+  claim numbering.covers(cursor.position())
+  claim every square in 0..64 {
+    has_bit(cursor.gaps, square)
+      == (square < cursor.position().size and cursor.position()[square] == 0)
+  }
+
+  cursor_is_covered(cursor, numbering, 0)
+}
+
 // Returns a cursor at place 0.
 pub fn Numbering.cursor(self) -> Cursor {
   claim result.fits(self)
@@ -49,16 +60,12 @@ pub fn Numbering.cursor(self) -> Cursor {
 
 pub fn Cursor.seek(edit self, numbering: Numbering, place: Size) {
   proved require @fits(numbering)
-  claim @fits(numbering) and numbering.covers(@position()) and numbering.place(@position()) == place
-  claim every square in 0..64 {
-    has_bit(@gaps, square) == (square < @position().size and @position()[square] == 0)
-  }
+  claim @fits(numbering) and numbering.place(@position()) == place
 
   var kept = @squares
   while not (0 <= place - @bases[kept] < numbering.bags[@bags[kept]].arrangements) { kept -= 1 }
   @fill_from(numbering, kept, place)
   proof sums_are_places(self, numbering, @squares)
-  proof cursor_is_covered(self, numbering, 0)
 }
 
 fn Cursor.fill_from(edit self, numbering: Numbering, first_square: Size, place: Size) {
@@ -86,14 +93,6 @@ fn Cursor.fill_from(edit self, numbering: Numbering, first_square: Size, place: 
   }
 
   proof only_first_bag_is_empty(numbering, bag)
-}
-
-inline fn with_bit(word: u64, at: Size, is_set: Bool) -> u64 {
-  claim every bit in 0..64 {
-    has_bit(result, bit) == if bit == at { is_set } else { has_bit(word, bit) }
-  }
-
-  (word & ~(u64(1) << at)) | (u64(is_set) << at)
 }
 
 // The place of the cursor's position with the pieces on two squares exchanged.

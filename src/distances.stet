@@ -1,7 +1,8 @@
 // What a position's distance from the goal means, in terms of the game alone. Only claims use this.
 import ./board { Board }
+import ./marks { unreachable }
 import ./moves { Move, is_legal, slid }
-import ./numbering { Kind }
+import ./numbering { Kind, Position }
 
 // Where the moves lead, or none if one of them isn't legal.
 pub spec fn played(board: Board, start: [Kind], steps: [Move]) -> [Kind]? {
@@ -25,6 +26,56 @@ pub spec fn takes(board: Board, position: [Kind], count: Int) -> Bool {
   is_within(board, position, count) and not is_within(board, position, count - 1)
 }
 
+// The mark is the fewest moves that solve the position, modulo three, or else says that none do.
+pub spec fn is_true_mark(board: Board, position: [Kind], mark: Int) -> Bool {
+  if mark == unreachable {
+    every count: Int { not is_within(board, position, count) }
+  } else {
+    any count: Size { takes(board, position, count) and mark == count % 3 }
+  }
+}
+
+// No position takes as many as `limit` moves.
+pub spec fn all_take_fewer(board: Board, limit: Int) -> Bool {
+  every position: Position {
+    every count: Int {
+      if board.numbering.covers(position) and takes(board, position, count) { count < limit }
+    }
+  }
+}
+
+pub proof fn more_moves_do_too(board: Board, position: [Kind], count: Int, more: Int) {
+  require count <= more
+  decreases count + 1
+  claim if is_within(board, position, count) { is_within(board, position, more) }
+
+  if count >= 0 {
+    prove every move: Move {
+      if is_legal(board, position, move) and is_within(board, slid(position, move), count - 1) {
+        is_within(board, slid(position, move), more - 1)
+      }
+    } by {
+      more_moves_do_too(board, slid(position, move), count - 1, more - 1)
+    }
+  }
+}
+
+pub proof fn distance_is_unique(board: Board, position: [Kind], a: Int, b: Int) {
+  claim if takes(board, position, a) and takes(board, position, b) { a == b }
+
+  if a != b { more_moves_do_too(board, position, min(a, b), max(a, b) - 1) }
+}
+
+pub proof fn move_can_be_undone(board: Board, position: [Kind], move: Move) {
+  require is_legal(board, position, move)
+  claim {
+    (next, back) = (slid(position, move), Move { from: move.to, to: move.from })
+    is_legal(board, next, back) and slid(next, back) == position
+  }
+
+  claim board.numbering.covers(slid(position, move)) == board.numbering.covers(position)
+}
+
 pub proof fn one_move_changes_little(board: Board, position: [Kind], move: Move, count: Int) {
   require takes(board, position, count), is_legal(board, position, move)
   claim takes(board, slid(position, move), count - 1)
@@ -32,8 +83,7 @@ pub proof fn one_move_changes_little(board: Board, position: [Kind], move: Move,
     or takes(board, slid(position, move), count + 1)
 
   // The move can be undone, so it can't lead more than one farther away.
-  back = Move { from: move.to, to: move.from }
-  prove is_legal(board, slid(position, move), back) and slid(slid(position, move), back) == position
+  move_can_be_undone(board, position, move)
 }
 
 pub proof fn some_move_is_closer(board: Board, position: [Kind], count: Int) {

@@ -8,18 +8,42 @@ pub const marks_per_byte = 4
 
 pub fn mark_for(distance: Size) -> Mark { u8(distance % 3) }
 
+// The mark that some packed bytes hold for a place, or none if they end before it.
+pub spec fn packed_mark(packed: [u8], place: Int) -> Int? {
+  if not (0 <= place < marks_per_byte * packed.size) { return none }
+  Int((packed[place / marks_per_byte] >> (2 * (place % marks_per_byte))) & 3)
+}
+
 pub fn all_unreachable(places: Size) -> List<u8> {
+  claim result.size == places.ceil_div(marks_per_byte)
+  claim every place in 0..places { packed_mark(result, place) == unreachable }
+
   List.filled(places.ceil_div(marks_per_byte), u8(0xff))
 }
 
 pub fn mark_at(packed: [u8], place: Size) -> Mark {
+  claim packed_mark(packed, place) == Int(result)
+
   (packed[place / marks_per_byte] >> shift_for(place)) & 3
 }
 
 pub fn set_mark(edit packed: [u8], place: Size, mark: Mark) {
-  shift = shift_for(place)
+  claim packed_mark(packed, place) == Int(mark)
+  claim every other: Int {
+    other == place or packed_mark(packed, other) == packed_mark(old packed, other)
+  }
+
   edit byte = packed[place / marks_per_byte]
-  byte = (byte & ~(u8(3) << shift)) | (mark << shift)
+  byte = with_mark(byte, place % marks_per_byte, mark)
+}
+
+inline fn with_mark(byte: u8, slot: Size, mark: Mark) -> u8 {
+  require slot < marks_per_byte
+  claim every at in 0..4 {
+    (result >> (2 * at)) & 3 == if at == slot { mark } else { (byte >> (2 * at)) & 3 }
+  }
+
+  (byte & ~(u8(3) << shift_for(slot))) | (mark << shift_for(slot))
 }
 
 fn shift_for(place: Size) -> Int { 2 * (place % marks_per_byte) }

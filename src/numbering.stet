@@ -5,6 +5,8 @@
 // on the way, a Numbering knows how many of its arrangements begin with each kind. A place is then
 // a sum of one such number for each square.
 
+import ./bit_set { with_bit }
+
 part cursor, proofs/cursor, proofs/numbering
 
 pub const max_arrangements = 500_000_000
@@ -47,6 +49,14 @@ pub spec fn Numbering.covers(self, position: [Kind]) -> Bool {
 // The place of a position that this covers.
 pub spec fn Numbering.place(self, position: [Kind]) -> Int {
   place_within(self, @bags.size - 1, position)
+}
+
+// The position that has a place. Unlike `position_at`, this can't run out of memory.
+pub spec fn Numbering.arrangement(self, place: Int) -> [Kind] {
+  require 0 <= place < @size()
+  claim @covers(result) and @place(result) == place
+
+  arrangement_within(self, @bags.size - 1, place)
 }
 
 // Returns none if the pieces have too many arrangements. For each piece of a kind, it repeats the
@@ -187,6 +197,30 @@ pub proof fn no_place_is_shared(numbering: Numbering, a: [Kind], b: [Kind]) {
   claim if numbering.place_of(a) == numbering.place_of(b) { a == b }
 
   place_decides_position(numbering, numbering.bags.size - 1, a, b)
+}
+
+// The same, in the terms that other modules' claims use.
+pub proof fn place_stands_for_position(numbering: Numbering, position: [Kind]) {
+  require numbering.covers(position)
+  claim 0 <= numbering.place(position) < numbering.size()
+  claim numbering.arrangement(numbering.place(position)) == position
+
+  full = numbering.bags.size - 1
+  place_is_in_range(numbering, full, position)
+  place_decides_position(
+    numbering,
+    full,
+    position,
+    numbering.arrangement(numbering.place(position)),
+  )
+}
+
+pub proof fn all_are_as_long(numbering: Numbering, a: [Kind], b: [Kind]) {
+  require numbering.covers(a), numbering.covers(b)
+  claim a.size == b.size
+
+  size_is_sum_of_counts(a)
+  size_is_sum_of_counts(b)
 }
 
 pub proof fn no_place_is_unused(numbering: Numbering, place: Size) {

@@ -1,10 +1,14 @@
 // A breadth-first search outward from the goal. Every move can be undone, so a position's distance
 // from the goal is also the fewest moves that solve it.
 import parallel
+import ./bit_set { Bits, add_member, has_member, with_bit }
 import ./board { Board, gap }
-import ./marks { all_unreachable, mark_at, mark_for, set_mark, unreachable }
-import ./moves { are_adjacent }
-import ./numbering { Cursor, Numbering, max_squares }
+import ./distances { all_take_fewer, is_true_mark, is_within, takes }
+import ./marks { all_unreachable, mark_at, mark_for, packed_mark, set_mark, unreachable }
+import ./moves { Move, are_adjacent, is_legal, slid }
+import ./numbering { Cursor, Kind, Position, max_squares, swapped }
+
+part proofs/search
 
 pub data Survey {
   // A mark for every place, packed.
@@ -32,44 +36,143 @@ type Frontier = List<u64>
 // batch begins, which keeps the lists of finds short.
 const strips_per_batch = 64
 
+// Every arrangement has its true mark, at its place.
+pub spec fn has_true_marks(board: Board, packed: [u8]) -> Bool {
+  every position: Position {
+    if board.numbering.covers(position) {
+      packed_mark(packed, board.numbering.place(position)) is some(mark)
+        and is_true_mark(board, position, mark)
+    }
+  }
+}
+
 pub fn explore(board: Board, words_per_strip: Size = 512) -> Survey {
+  require words_per_strip > 0
+  claim has_true_marks(board, result.marks) and all_take_fewer(board, result.levels.size)
+  claim result.marks.size == board.numbering.size().ceil_div(marks.marks_per_byte)
+
   links = Links.of(board)
   var packed = all_unreachable(board.numbering.size()), levels = List<Level>()
   var frontier: Frontier = List.filled(board.numbering.size().ceil_div(64), u64(0))
   var next: Frontier = List.filled(frontier.size, u64(0))
   visit(edit packed, edit frontier, board.numbering.place_of(board.goal), 0)
+  prove every place: Int {
+    is_at(board, place, 0) == (place == board.numbering.place(board.goal))
+  } by {
+    only_goal_is_at_zero(board, place)
+  }
 
   var count = 1
   while count > 0 {
-    levels.push(Level { count, examples: spread_examples(frontier, count) })
-    count = 0
-    for start in 0..frontier.size by strips_per_batch * words_per_strip {
-      strips = min(strips_per_batch, (frontier.size - start).ceil_div(words_per_strip))
-      finds = parallel.filled_by(strips, index => {
-        first_word = start + index * words_per_strip
-        strip = frontier[first_word..].first_items(words_per_strip)
-        unmarked_neighbors(board.numbering, links, packed, strip, first_word * 64)
-      })
-
-      for found in finds {
-        for place in found {
-          if mark_at(packed, place) != unreachable { continue }
-          visit(edit packed, edit next, place, levels.size)
-          count += 1
-        }
-      }
+    invariant is_marked_to(board, packed, levels.size) and is_level(board, frontier, levels.size)
+    invariant every place: Int {
+      not has_member(next, place) and (count > 0 or not has_member(frontier, place))
     }
 
+    levels.push(Level { count, examples: spread_examples(frontier, count) })
+    count = advance(board, links, edit packed, frontier, edit next, levels.size, words_per_strip)
     swap(edit frontier, edit next)
     next.fill(0)
   }
 
+  proof search_is_complete(board, packed, levels.size)
   Survey { marks: packed, levels }
+}
+
+// Marks the places at `distance`, which are a move beyond the frontier, and puts them in `next`.
+// Returns how many there are.
+fn advance(
+  board: Board,
+  links: Links,
+  edit packed: [u8],
+  frontier: [u64],
+  edit next: [u64],
+  distance: Size,
+  words_per_strip: Size,
+) -> Size {
+  proved require links.fits(board), distance > 0, words_per_strip > 0
+  proved require is_marked_to(board, packed, distance - 1), is_level(board, frontier, distance - 1)
+  proved require every place: Int { not has_member(next, place) }
+  claim is_marked_to(board, packed, distance) and is_level(board, next, distance)
+  claim every place: Int { result > 0 or not has_member(next, place) }
+
+  var count: Size = 0, start: Size = 0
+  while start < frontier.size {
+    invariant is_partly_marked(board, packed, next, distance)
+    invariant every place: Int { count > 0 or not has_member(next, place) }
+    invariant covers_neighbors(board, packed, frontier, 0, 64 * start, [])
+
+    end = min(start + strips_per_batch * words_per_strip, frontier.size)
+    finds = parallel.filled_by((end - start).ceil_div(words_per_strip), strip => {
+      first_word = start + strip * words_per_strip
+      unmarked_neighbors(
+        board,
+        links,
+        packed,
+        frontier,
+        first_word,
+        min(first_word + words_per_strip, end),
+      )
+    })
+
+    for strip, found in finds {
+      invariant is_partly_marked(board, packed, next, distance)
+      invariant every place: Int { count > 0 or not has_member(next, place) }
+      invariant covers_neighbors(
+        board,
+        packed,
+        frontier,
+        0,
+        64 * min(start + strip * words_per_strip, end),
+        [],
+      )
+      invariant every later in strip..finds.size {
+        covers_neighbors(
+          board,
+          packed,
+          frontier,
+          64 * (start + later * words_per_strip),
+          64 * min(start + later * words_per_strip + words_per_strip, end),
+          finds[later],
+        )
+      }
+
+      prove are_neighbors(board, frontier, found)
+      spec (packed_before, next_before) = (packed, next)
+      count += visit_unmarked(edit packed, edit next, found, distance)
+      proof finds_are_at_distance(
+        board, frontier, found, packed_before, next_before, packed, next, distance,
+      )
+    }
+
+    start = end
+  }
+
+  proof level_is_complete(board, packed, frontier, next, distance)
+  count
+}
+
+// Returns how many of the places were unmarked.
+fn visit_unmarked(edit packed: [u8], edit next: [u64], found: [u32], distance: Size) -> Size {
+  claim has_visited(found, distance, old packed, old next, packed, next)
+  claim result > 0 or next == old next
+
+  var count: Size = 0
+  for done, place in found {
+    invariant has_visited(found[..done], distance, old packed, old next, packed, next)
+    invariant count > 0 or next == old next
+
+    if mark_at(packed, place) != unreachable { continue }
+    visit(edit packed, edit next, place, distance)
+    count += 1
+  }
+
+  count
 }
 
 fn visit(edit packed: [u8], edit frontier: [u64], place: Size, distance: Size) {
   set_mark(edit packed, place, mark_for(distance))
-  frontier[place / 64] |= u64(1) << (place % 64)
+  add_member(edit frontier, place)
 }
 
 // Picks evenly spaced places from a frontier that has `count` of them.
@@ -77,32 +180,51 @@ fn spread_examples(frontier: [u64], count: Size) -> List<Size> {
   wanted = min(count, examples_per_level)
   var examples = List<Size>(), passed = 0
   for index, word in frontier {
-    each_bit(word, bit => {
+    for bit in Bits { left: word } {
       if passed * wanted >= examples.size * count { examples.push(index * 64 + bit) }
       passed += 1
-    })
+    }
   }
 
   examples
 }
 
-// The unmarked places that are a move away from those in a strip. A place may come more than once.
+// The unmarked places that are a move away from those in a strip of the frontier. A place may come
+// more than once.
 fn unmarked_neighbors(
-  numbering: Numbering,
+  board: Board,
   links: Links,
   packed: [u8],
-  strip: [u64],
-  first_place: Size,
+  frontier: [u64],
+  first_word: Size,
+  end_word: Size,
 ) -> List<u32> {
-  var found = List<u32>(), cursor = numbering.cursor()
-  for index, word in strip {
-    each_bit(word, bit => {
-      cursor.seek(numbering, first_place + index * 64 + bit)
-      links.each_move(cursor, (low, high) => {
-        place = cursor.place_after_swap(numbering, low, high)
-        if mark_at(packed, place) == unreachable { found.push(u32(place)) }
-      })
-    })
+  proved require links.fits(board)
+  claim are_neighbors(board, frontier, result)
+  claim covers_neighbors(board, packed, frontier, 64 * first_word, 64 * end_word, result)
+
+  var found = List<u32>(), cursor = board.numbering.cursor()
+  for word in first_word..end_word {
+    invariant cursor.fits(board.numbering) and are_neighbors(board, frontier, found)
+    invariant covers_neighbors(board, packed, frontier, 64 * first_word, 64 * word, found)
+
+    for bit in Bits { left: frontier[word] } {
+      invariant cursor.fits(board.numbering) and are_neighbors(board, frontier, found)
+      invariant covers_neighbors(board, packed, frontier, 64 * first_word, 64 * word, found)
+      invariant every at in 0..64 {
+        if has_bit(_rest.left, at) { has_bit(frontier[word], at) }
+      }
+
+      invariant every from in 64 * word..64 * word + 64 {
+        has_bit(_rest.left, from - 64 * word)
+          or not has_member(frontier, from)
+          or has_neighbors_of(board, packed, from, found)
+      }
+
+      cursor.seek(board.numbering, 64 * word + bit)
+      prove has_member(frontier, 64 * word + bit)
+      add_neighbors(edit found, board, links, packed, cursor)
+    }
   }
 
   found
@@ -112,11 +234,28 @@ fn unmarked_neighbors(
 type Links { squares: u64, adjacent: [u64; max_squares], has_fewer_gaps_than_tiles: Bool }
 
 fn Links.of(board: Board) -> Links {
+  claim result.fits(board)
+
   var squares = u64(0), adjacent = [u64(0); max_squares]
   for square, spot in board.spots {
-    squares |= u64(1) << square
+    invariant square <= 64 and every bit in 0..64 { has_bit(squares, bit) == (bit < square) }
+    invariant every a in 0..64 {
+      every b in 0..64 {
+        has_bit(adjacent[a], b) == (a < square and touch(board, a, b))
+      }
+    }
+
+    squares = with_bit(squares, square, true)
     for other, other_spot in board.spots {
-      if are_adjacent(spot, other_spot) { adjacent[square] |= u64(1) << other }
+      invariant every a in 0..64 {
+        every b in 0..64 {
+          has_bit(adjacent[a], b) == ((a, b) < (square, other) and touch(board, a, b))
+        }
+      }
+
+      if are_adjacent(spot, other_spot) {
+        adjacent[square] = with_bit(adjacent[square], other, true)
+      }
     }
   }
 
@@ -124,19 +263,74 @@ fn Links.of(board: Board) -> Links {
   Links { squares, adjacent, has_fewer_gaps_than_tiles: 2 * gaps < board.goal.size }
 }
 
-// Passes on the two squares of each legal move, the lower first. A move pairs a tile with a gap, so
-// this starts from whichever there are fewer of.
-fn Links.each_move(self, cursor: Cursor, handle: fn(Size, Size)) {
-  few = if @has_fewer_gaps_than_tiles { cursor.gaps } else { @squares & ~cursor.gaps }
-  each_bit(few, square => {
-    each_bit(@adjacent[square] & ~few, other => handle(min(square, other), max(square, other)))
-  })
-}
-
-inline fn each_bit(word: u64, handle: fn(Size)) {
-  var rest = word
-  while rest != 0 {
-    handle(rest.trailing_zeros())
-    rest &= rest - 1
+// Adds the unmarked places that are a move away from the cursor's. A move pairs a tile with a gap,
+// so this starts from whichever there are fewer of.
+inline fn add_neighbors(
+  edit found: List<u32>,
+  board: Board,
+  links: Links,
+  packed: [u8],
+  cursor: Cursor,
+) {
+  proved require links.fits(board), cursor.fits(board.numbering)
+  claim (old found).is_prefix_of(found)
+  claim every at in (old found).size..found.size {
+    is_step(board, board.numbering.place(cursor.position()), found[at])
   }
+
+  claim has_neighbors_of(board, packed, board.numbering.place(cursor.position()), found)
+
+  spec position = cursor.position()
+  spec from = board.numbering.place(position)
+  proof numbering.cursor_is_at_arrangement(cursor, board.numbering)
+  proof place_gives_position(board, position)
+  few = if links.has_fewer_gaps_than_tiles { cursor.gaps } else { links.squares & ~cursor.gaps }
+  prove every at in 0..64 {
+    has_bit(few, at)
+      == (at < position.size and (position[at] == gap) == links.has_fewer_gaps_than_tiles)
+  }
+
+  for square in Bits { left: few } {
+    invariant (old found).is_prefix_of(found)
+    invariant every at in (old found).size..found.size { is_step(board, from, found[at]) }
+    invariant every a in 0..64 {
+      if has_bit(_rest.left, a) { has_bit(few, a) }
+    }
+
+    invariant every a in 0..64 {
+      every b in 0..64 {
+        if has_bit(few, a) and not has_bit(_rest.left, a) and can_exchange(board, position, a, b) {
+          is_handled(packed, found, exchanged(board, position, a, b))
+        }
+      }
+    }
+
+    spec earlier = found
+    others = links.adjacent[square] & ~few
+    prove every b in 0..64 {
+      has_bit(others, b) == can_exchange(board, position, square, b)
+    } by {
+      prove has_bit(others, b) == (has_bit(links.adjacent[square], b) and not has_bit(few, b))
+    }
+
+    for other in Bits { left: others } {
+      invariant earlier.is_prefix_of(found)
+      invariant every at in (old found).size..found.size { is_step(board, from, found[at]) }
+      invariant every b in 0..64 {
+        if has_bit(_rest.left, b) { has_bit(others, b) }
+      }
+
+      invariant every b in 0..64 {
+        if has_bit(others, b) and not has_bit(_rest.left, b) {
+          is_handled(packed, found, exchanged(board, position, square, b))
+        }
+      }
+
+      place = cursor.place_after_swap(board.numbering, min(square, other), max(square, other))
+      proof exchange_is_step(board, position, square, other)
+      if mark_at(packed, place) == unreachable { found.push(u32(place)) }
+    }
+  }
+
+  proof steps_are_exchanges(board, position, packed, found, links.has_fewer_gaps_than_tiles)
 }

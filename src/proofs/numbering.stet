@@ -60,6 +60,22 @@ spec fn place_within(numbering: Numbering, bag: Int, position: [Kind]) -> Int {
     + place_within(numbering, bag - numbering.strides[position[0]], position[1..])
 }
 
+// The arrangement of one bag that has this place.
+spec fn arrangement_within(numbering: Numbering, bag: Int, place: Int) -> [Kind] {
+  require 0 <= bag < numbering.bags.size, 0 <= place < numbering.bags[bag].arrangements
+  decreases bag
+  claim empties(numbering.bags[bag], result) and place_within(numbering, bag, result) == place
+
+  prove is_linked(numbering.bags, numbering.strides, bag)
+  prove is_counted(numbering.bags, numbering.strides, bag)
+
+  if bag == 0 { return [] }
+  starts = numbering.bags[bag].starts
+  kind = Kind((starts.find_where(start => start > place) else 1) - 1)
+  prove starts[kind] <= place < starts[kind + 1]
+  [kind] + arrangement_within(numbering, bag - numbering.strides[kind], place - starts[kind])
+}
+
 spec fn start_of(numbering: Numbering, bag: Int, kind: Kind) -> Int {
   if 0 <= bag < numbering.bags.size { numbering.bags[bag].starts[kind] } else { 0 }
 }
@@ -120,4 +136,10 @@ proof fn place_decides_position(numbering: Numbering, bag: Int, a: [Kind], b: [K
       starts_rise(numbering, bag, min(a[0], b[0]) + 1, max(a[0], b[0]))
     }
   }
+}
+
+proof fn size_is_sum_of_counts(position: [Kind]) {
+  claim position.size == range_list(0, max_kinds).sum(kind => position.count_of(kind))
+
+  if position.size > 0 { size_is_sum_of_counts(position[..position.size - 1]) }
 }
