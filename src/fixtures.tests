@@ -7,7 +7,7 @@ import ./search { Survey }
 import ./table_file { Table }
 
 pub fn saved_table(board: Board, survey: Survey) -> Table {
-  io.save_with("table", add => table_file.write(board, survey, add))
+  io.save_with("table", add => { _ = table_file.write(board, survey, add) })
   Table.open("table", board)
 }
 

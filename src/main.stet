@@ -54,7 +54,7 @@ fn may_replace(path: Path) -> Bool {
 fn build(board: Board, table: cli.File) -> Text {
   if not may_replace(table.path()) { fail WouldOverwrite { name: table.text() } }
   survey = search.explore(board)
-  io.save_with(table.path(), add => table_file.write(board, survey, add))
+  io.save_with(table.path(), add => { _ = table_file.write(board, survey, add) })
   report.summary(board, survey.levels)
 }
 

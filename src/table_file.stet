@@ -4,9 +4,11 @@ import bytes { Bytes }
 import crc
 import io
 import ./board { Board }
-import ./marks { Mark, mark_at, marks_per_byte }
-import ./page { page_size, payload_size }
+import ./marks { Mark, mark_at, marks_per_byte, packed_mark }
+import ./page { is_sound, page_size, payload_size }
 import ./search { Level, Survey }
+
+part proofs/table_file
 
 // Change the version if places or pages are ever laid out differently.
 const signature = "slide table 1\n"
@@ -33,17 +35,69 @@ pub BadTable is Shown {
 
 fn id_of(board: Board) -> u64 { crc.crc64(0, board.description()) }
 
-// Passes the table to `add`, a page at a time.
-pub fn write<E>(board: Board, survey: Survey, add: fn([u8]) fails E) {
+// The payload of one page of a file, or none if that page is missing or fails its check.
+spec fn sound_payload(contents: [u8], board_id: u64, number: Int) -> [u8]? {
+  if not (0 <= number < contents.size / page_size and number <= 1 << 56) { return none }
+  sealed = contents[number * page_size..(number + 1) * page_size]
+  if is_sound(sealed, board_id, number) { sealed[..payload_size] } else { none }
+}
+
+// The mark that a file holds for a place, or none if its page isn't sound. The marks fill the
+// file's last pages.
+pub spec fn saved_mark(contents: [u8], board: Board, board_id: u64, place: Int) -> Int? {
+  first_page = contents.size / page_size - board.numbering.size().ceil_div(marks_per_page)
+  payload = try sound_payload(contents, board_id, first_page + place / marks_per_page)
+  packed_mark(payload, place % marks_per_page)
+}
+
+// Passes the table to `add`, a page at a time. The result stands for all that was passed.
+pub fn write<E>(board: Board, survey: Survey, add: fn([u8]) fails E) -> ProofOnly<List<u8>> {
+  require survey.marks.size == board.numbering.size().ceil_div(marks_per_byte)
+  claim if succeeds {
+    every place in 0..board.numbering.size() {
+      saved_mark(result, board, id_of(board), place) == packed_mark(survey.marks, place)
+    }
+  }
+
   header = bytes.encode(Header { board: board.description(), levels: survey.levels })
   front = concat([signature, u32(header.size).le_bytes(), header])
-  board_id = id_of(board)
-  var number = 0
-  for section in [front[..], survey.marks[..]] {
-    for payload in section.chunks(payload_size) {
-      add(page.seal(payload, board_id, number))
-      number += 1
+  var output = Output { board_id: id_of(board) }
+  output.add_section(front, add)
+  spec first_page = output.page_count
+  output.add_section(survey.marks, add)
+  prove every place in 0..board.numbering.size() {
+    saved_mark(output.written, board, output.board_id, place) == packed_mark(survey.marks, place)
+  } by {
+    mark_is_on_its_page(output.written, output.board_id, first_page, survey.marks, place)
+  }
+
+  output.written
+}
+
+type Output { board_id: u64, page_count: Size = 0, written: ProofOnly<List<u8>> = proof_only([]) }
+  claim @written.size == @page_count * page_size
+
+// A section begins on a new page.
+fn Output.add_section<E>(edit self, section: [u8], add: fn([u8]) fails E) {
+  claim if succeeds {
+    @page_count == old @page_count + section.size.ceil_div(payload_size)
+      and every index in 0..section.size.ceil_div(payload_size) {
+        has_piece(@written, @board_id, old @page_count, section, index)
+      }
+  }
+
+  for index in 0..section.size.ceil_div(payload_size) {
+    invariant @page_count == old @page_count + index
+    invariant every done in 0..index {
+      has_piece(@written, @board_id, old @page_count, section, done)
     }
+
+    sealed =
+      page.seal(section[index * payload_size..].first_items(payload_size), @board_id, @page_count)
+    add(sealed)
+    proof one_more_page(@written, @board_id, @page_count, sealed)
+    @written = proof_only(@written + sealed)
+    @page_count += 1
   }
 }
 
@@ -51,6 +105,19 @@ pub fn write<E>(board: Board, survey: Survey, add: fn([u8]) fails E) {
 type Pages { file: io.File, board_id: u64 }
 
 fn Pages.payload(self, number: Size) -> List<u8> {
+  claim every contents: List<u8> {
+    if succeeds and io.holds(@file.name, contents) {
+      sound_payload(contents, @board_id, number) == result
+    }
+  }
+
+  // A sound page is never called damaged.
+  claim every contents: List<u8> {
+    if fails BadTable and io.holds(@file.name, contents) {
+      sound_payload(contents, @board_id, number) is none
+    }
+  }
+
   sealed = @file.read_exact(number * page_size, page_size) else fail BadTable.wrong_size
   payload = page.unseal(sealed, @board_id, number) catch fault {
     // The first page says whose table this is. After that, another board's page is damage.
@@ -72,6 +139,38 @@ pub type Table {
   // The payloads that have been read so far, by their pages' numbers.
   checked: Map<Int, List<u8>> = Map(),
 }
+  claim @page_count == @header_pages + @board.numbering.size().ceil_div(marks_per_page)
+
+  // A page that's been read is never forgotten, and each comes from the file.
+  claim every method { @follows(old self) }
+
+pub spec fn Table.file_holds(self, contents: [u8]) -> Bool { io.holds(@pages.file.name, contents) }
+
+// The table is as long as these contents, and each page that it has read is one of their sound
+// ones.
+pub spec fn Table.is_from(self, contents: [u8]) -> Bool {
+  contents.size == @page_count * page_size and every number, payload in @checked {
+    sound_payload(contents, @pages.board_id, number) == payload
+  }
+}
+
+// The mark for a place, if its page has been read.
+pub spec fn Table.seen_mark(self, place: Int) -> Int? {
+  packed_mark(try @checked.get(@header_pages + place / marks_per_page), place % marks_per_page)
+}
+
+// This is the earlier table, after some more reading.
+pub spec fn Table.follows(self, earlier: Table) -> Bool {
+  @board == earlier.board
+    and @levels == earlier.levels
+    and @header_pages == earlier.header_pages
+    and @pages.file.name == earlier.pages.file.name
+    and @pages.board_id == earlier.pages.board_id
+    and (every number, payload in earlier.checked { @checked.get(number) == payload })
+    and every contents: List<u8> {
+      if @file_holds(contents) and earlier.is_from(contents) { @is_from(contents) }
+    }
+}
 
 pub fn has_signature(file: io.File) -> Bool {
   file.read_exact(0, signature.size) is some(start) and start == signature.bytes
@@ -79,6 +178,14 @@ pub fn has_signature(file: io.File) -> Bool {
 
 // Reads only the header. The other pages are read and checked as they're needed.
 pub fn Table.open(path: Path, take board: Board) -> Table {
+  claim if succeeds {
+    result.board == board and result.pages.board_id == id_of(board)
+  }
+
+  claim every contents: List<u8> {
+    if succeeds and result.file_holds(contents) { result.is_from(contents) }
+  }
+
   pages = Pages { file: io.open(path), board_id: id_of(board) }
   if not has_signature(pages.file) { fail BadTable.not_a_table }
 
@@ -98,6 +205,14 @@ pub fn Table.open(path: Path, take board: Board) -> Table {
 
 pub fn Table.mark(edit self, place: Size) -> Mark {
   require place < @board.numbering.size()
+  claim if succeeds { @seen_mark(place) == Int(result) }
+
+  // The mark is the one that the file holds for this place, on a sound page.
+  claim every contents: List<u8> {
+    if succeeds and @file_holds(contents) and (old self).is_from(contents) {
+      saved_mark(contents, @board, @pages.board_id, place) == Int(result)
+    }
+  }
 
   number = @header_pages + place / marks_per_page
   payload = @checked.get_or_insert_by(number, () => @pages.payload(number))

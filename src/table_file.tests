@@ -9,7 +9,7 @@ const theirs = "1 2 3 4\n5 6 . 7"
 fn table_bytes(picture: Str) -> List<u8> {
   board = Board.parse(picture)
   var contents = List<u8>()
-  write(board, search.explore(board), sealed => contents.extend(sealed))
+  _ = write(board, search.explore(board), sealed => contents.extend(sealed))
   contents
 }
 

@@ -1,0 +1,43 @@
+part of table_file
+
+// One of a section's pages is sound, and begins with its share of the section.
+spec fn has_piece(
+  contents: [u8],
+  board_id: u64,
+  first_page: Int,
+  section: [u8],
+  index: Int,
+) -> Bool {
+  0 <= index * payload_size <= section.size
+    and sound_payload(contents, board_id, first_page + index) is some(payload)
+    and section[index * payload_size..min((index + 1) * payload_size, section.size)].is_prefix_of(
+      payload
+    )
+}
+
+proof fn one_more_page(contents: [u8], board_id: u64, count: Size, sealed: [u8]) {
+  require contents.size == count * page_size, is_sound(sealed, board_id, count)
+  claim sound_payload(contents + sealed, board_id, count) == sealed[..payload_size]
+  claim every number in 0..count {
+    sound_payload(contents + sealed, board_id, number) == sound_payload(contents, board_id, number)
+  }
+
+  prove (contents + sealed)[count * page_size..(count + 1) * page_size] == sealed
+  prove every number in 0..count {
+    (contents + sealed)[number * page_size..(number + 1) * page_size]
+      == contents[number * page_size..(number + 1) * page_size]
+  }
+}
+
+proof fn mark_is_on_its_page(
+  contents: [u8],
+  board_id: u64,
+  first_page: Int,
+  packed: [u8],
+  place: Int,
+) {
+  require 0 <= place < marks_per_byte * packed.size
+  require has_piece(contents, board_id, first_page, packed, place / marks_per_page)
+  claim sound_payload(contents, board_id, first_page + place / marks_per_page) is some(payload)
+    and packed_mark(payload, place % marks_per_page) == packed_mark(packed, place)
+}
