@@ -66,6 +66,17 @@ pub proof fn distance_is_unique(board: Board, position: [Kind], a: Int, b: Int) 
   if a != b { more_moves_do_too(board, position, min(a, b), max(a, b) - 1) }
 }
 
+pub proof fn true_mark_is_distance(board: Board, position: [Kind], mark: Int, count: Int) {
+  require is_true_mark(board, position, mark), takes(board, position, count)
+  claim mark == count % 3
+
+  prove every other: Size {
+    if takes(board, position, other) { other == count }
+  } by {
+    distance_is_unique(board, position, other, count)
+  }
+}
+
 pub proof fn move_can_be_undone(board: Board, position: [Kind], move: Move) {
   require is_legal(board, position, move)
   claim {
@@ -74,6 +85,37 @@ pub proof fn move_can_be_undone(board: Board, position: [Kind], move: Move) {
   }
 
   claim board.numbering.covers(slid(position, move)) == board.numbering.covers(position)
+}
+
+// The moves are legal and end at the goal.
+pub spec fn solves(board: Board, start: [Kind], steps: [Move]) -> Bool {
+  played(board, start, steps) is some(end) and end == board.goal
+}
+
+proof fn played_is_within(board: Board, start: [Kind], steps: [Move], count: Int) {
+  claim if played(board, start, steps) is some(end) and is_within(board, end, count) {
+    is_within(board, start, count + steps.size)
+  }
+
+  if steps.size > 0 {
+    played_is_within(board, start, steps[..steps.size - 1], count + 1)
+  }
+}
+
+// A position's distance is what a player means by it: no list of moves does better.
+pub proof fn no_solution_is_shorter(board: Board, start: [Kind], steps: [Move]) {
+  require solves(board, start, steps)
+  claim is_within(board, start, steps.size)
+  claim every count: Int {
+    if takes(board, start, count) { count <= steps.size }
+  }
+
+  played_is_within(board, start, steps, 0)
+  prove every count: Int {
+    if count > steps.size { is_within(board, start, count - 1) }
+  } by {
+    more_moves_do_too(board, start, steps.size, count - 1)
+  }
 }
 
 pub proof fn one_move_changes_little(board: Board, position: [Kind], move: Move, count: Int) {

@@ -2,7 +2,7 @@
 // position's neighbors, the distance modulo three is enough to tell closer from farther.
 import random { Rng }
 import ./board { Board }
-import ./distances { played, takes }
+import ./distances { all_take_fewer, is_true_mark, is_within, played, solves, takes }
 import ./marks { Mark, mark_for, unreachable }
 import ./moves { Move, after_move, is_legal, legal_moves, slid }
 import ./numbering { Kind, Position }
@@ -17,19 +17,40 @@ spec fn offers_every_move(board: Board, position: [Kind], choices: [Choice]) -> 
   }
 }
 
+spec fn has_true_marks(board: Board, position: [Kind], choices: [Choice]) -> Bool {
+  every choice in choices {
+    is_legal(board, position, choice.move)
+      and is_true_mark(board, slid(position, choice.move), choice.mark)
+  }
+}
+
 fn mark_of(edit table: Table, position: [Kind]) -> Mark {
   proved require table.board.numbering.covers(position)
+  claim table.follows(old table)
+  claim if succeeds and table.is_truthful() { is_true_mark(table.board, position, result) }
+  claim never fails BadTable.inconsistent
 
   table.mark(table.board.numbering.place_of(position))
 }
 
 fn choices_from(edit table: Table, position: [Kind]) -> List<Choice> {
   proved require table.board.numbering.covers(position)
+  claim table.follows(old table)
   claim if succeeds { offers_every_move(table.board, position, result) }
+  claim if succeeds and table.is_truthful() { has_true_marks(table.board, position, result) }
+  claim never fails BadTable.inconsistent
 
-  legal_moves(table.board, position).map(move => {
-    Choice { move, mark: mark_of(edit table, after_move(position, move)) }
-  })
+  options = legal_moves(table.board, position)
+  var choices = List<Choice>()
+  for done, move in options {
+    invariant table.follows(old table) and choices.map(choice => choice.move) == options[..done]
+    invariant if table.is_truthful() { has_true_marks(table.board, position, choices) }
+
+    prove is_legal(table.board, position, move)
+    choices.push(Choice { move, mark: mark_of(edit table, after_move(position, move)) })
+  }
+
+  choices
 }
 
 fn closer_move(mark: Mark, choices: [Choice]) -> Move? {
@@ -58,26 +79,89 @@ pub proof fn hint_is_one_closer(board: Board, position: [Kind], count: Size, cho
   distances.some_move_is_closer(board, position, count)
 }
 
+// The same, with the marks as a table gives them.
+proof fn true_marks_give_hint(
+  board: Board,
+  position: [Kind],
+  count: Size,
+  mark: Mark,
+  choices: [Choice],
+) {
+  require takes(board, position, count), position != board.goal, is_true_mark(board, position, mark)
+  require offers_every_move(board, position, choices), has_true_marks(board, position, choices)
+  claim count > 0
+    and closer_move(mark, choices) is some(move)
+    and takes(board, slid(position, move), count - 1)
+
+  distances.true_mark_is_distance(board, position, mark, count)
+  prove every choice in choices {
+    every left: Int {
+      if takes(board, slid(position, choice.move), left) { choice.mark == left % 3 }
+    }
+  } by {
+    distances.true_mark_is_distance(board, slid(position, choice.move), choice.mark, left)
+  }
+
+  hint_is_one_closer(board, position, count, choices)
+}
+
 // Returns a shortest solution, or none if the position can't be solved.
 pub fn solve(edit table: Table, start: [Kind]) -> List<Move>? {
   proved require table.board.numbering.covers(start)
+  claim table.follows(old table)
 
   // Whatever the table holds, the moves are legal and end at the goal.
-  claim if succeeds and result is some(steps) {
-    played(table.board, start, steps) is some(end) and end == table.board.goal
+  claim if succeeds and result is some(steps) { solves(table.board, start, steps) }
+
+  // Given true marks, the solution is a shortest one, and there's none only if no moves would do.
+  claim if succeeds and table.is_truthful() {
+    if result is some(steps) {
+      takes(table.board, start, steps.size)
+    } else {
+      every steps: List<Move> { not solves(table.board, start, steps) }
+    }
   }
 
-  if mark_of(edit table, start) == unreachable { return none }
+  // A true table is never accused of contradicting itself.
+  claim if table.is_truthful() and all_take_fewer(table.board, table.levels.size) {
+    never fails BadTable.inconsistent
+  }
+
+  if mark_of(edit table, start) == unreachable {
+    prove every steps: List<Move> {
+      if solves(table.board, start, steps) { is_within(table.board, start, steps.size) }
+    } by {
+      distances.no_solution_is_shorter(table.board, start, steps)
+    }
+
+    return none
+  }
 
   var position: Position = copy start
   var solution = List<Move>()
   while position != table.board.goal {
+    invariant table.follows(old table) and table.board.numbering.covers(position)
     invariant played(table.board, start, solution) is some(end) and end == position
+    invariant if table.is_truthful() {
+      any total: Size {
+        takes(table.board, start, total) and takes(table.board, position, total - solution.size)
+      }
+    }
 
     // Marks that were sealed wrongly could lead nowhere, or round in a circle.
     if solution.size + 1 >= table.levels.size { fail BadTable.inconsistent }
     mark = mark_of(edit table, position)
-    move = closer_move(mark, choices_from(edit table, position)) else fail BadTable.inconsistent
+    choices = choices_from(edit table, position)
+    prove every total: Size {
+      if table.is_truthful() and takes(table.board, position, total - solution.size) {
+        closer_move(mark, choices) is some(closer)
+          and takes(table.board, slid(position, closer), total - solution.size - 1)
+      }
+    } by {
+      true_marks_give_hint(table.board, position, total - solution.size, mark, choices)
+    }
+
+    move = closer_move(mark, choices) else fail BadTable.inconsistent
     position = after_move(position, move)
     solution.push(move)
   }

@@ -4,7 +4,9 @@ import bytes { Bytes }
 import crc
 import io
 import ./board { Board }
+import ./distances { is_true_mark }
 import ./marks { Mark, mark_at, marks_per_byte, packed_mark }
+import ./numbering { Position }
 import ./page { is_sound, page_size, payload_size }
 import ./search { Level, Survey }
 
@@ -170,6 +172,16 @@ pub spec fn Table.follows(self, earlier: Table) -> Bool {
     and every contents: List<u8> {
       if @file_holds(contents) and earlier.is_from(contents) { @is_from(contents) }
     }
+}
+
+// Every mark on the pages that have been read is true.
+pub spec fn Table.is_truthful(self) -> Bool {
+  every position: Position {
+    if @board.numbering.covers(position)
+        and @seen_mark(@board.numbering.place(position)) is some(mark) {
+      is_true_mark(@board, position, mark)
+    }
+  }
 }
 
 pub fn has_signature(file: io.File) -> Bool {
