@@ -1,5 +1,7 @@
 // Chooses the puzzles for a sheet.
 import random { Rng }
+import ./board { Board }
+import ./distances { solves, takes }
 import ./moves { Move }
 import ./numbering { Position }
 import ./search { Level, examples_per_level }
@@ -17,6 +19,7 @@ pub data Puzzle { position: Position, solution: List<Move> }
 
 pub fn grade_of(distance: Int, hardest: Int) -> Grade {
   require 1 <= distance <= hardest
+  claim Int(result) * hardest < 4 * distance <= (Int(result) + 1) * hardest
 
   Grade.all[(distance * Grade.all.size).ceil_div(hardest) - 1]
 }
@@ -29,6 +32,28 @@ fn Difficulty.admits(self, distance: Int, hardest: Int) -> Bool {
   }
 }
 
+// Each puzzle's answer solves it, and no shorter one would.
+pub spec fn are_exact(board: Board, puzzles: [Puzzle]) -> Bool {
+  every puzzle in puzzles {
+    solves(board, puzzle.position, puzzle.solution)
+      and takes(board, puzzle.position, puzzle.solution.size)
+  }
+}
+
+pub spec fn are_different(puzzles: [Puzzle]) -> Bool {
+  every later in 0..puzzles.size {
+    every earlier in 0..later { puzzles[earlier].position != puzzles[later].position }
+  }
+}
+
+spec fn has_difficulty(difficulty: Difficulty, distance: Int, hardest: Int) -> Bool {
+  1 <= distance <= hardest and match difficulty {
+    :mixed => true
+    :grade(grade) => Int(grade) * hardest < 4 * distance <= (Int(grade) + 1) * hardest
+    :moves(count) => distance == count
+  }
+}
+
 // Returns different puzzles, the easiest first. There are fewer than `count` only if the board has
 // no more of this difficulty.
 pub fn choose(
@@ -37,8 +62,23 @@ pub fn choose(
   count: PuzzleCount,
   seed: Int,
 ) -> List<Puzzle> {
+  claim table.follows(old table)
+  claim if succeeds { are_different(result) }
+  claim if succeeds and table.is_truthful() { are_exact(table.board, result) }
+  claim if succeeds {
+    every puzzle in result {
+      has_difficulty(difficulty, puzzle.solution.size, table.levels.size - 1)
+    }
+  }
+
   var rng = random.new(seed), puzzles = List<Puzzle>()
   for distance in plan_distances(table.levels, difficulty, count) {
+    invariant table.follows(old table) and are_different(puzzles)
+    invariant if table.is_truthful() { are_exact(table.board, puzzles) }
+    invariant every puzzle in puzzles {
+      has_difficulty(difficulty, puzzle.solution.size, table.levels.size - 1)
+    }
+
     position = fresh_position(edit table, distance, puzzles, edit rng)
     solution = solver.solve(edit table, position) else fail BadTable.inconsistent
     if solution.size != distance { fail BadTable.inconsistent }
@@ -50,6 +90,8 @@ pub fn choose(
 
 // Spreads the puzzles evenly over the difficulty's distances, as far as each has positions left.
 fn plan_distances(levels: [Level], difficulty: Difficulty, count: PuzzleCount) -> List<Int> {
+  claim every distance in result { has_difficulty(difficulty, distance, levels.size - 1) }
+
   hardest = levels.size - 1
   admitted = List
     .filled_by(hardest, index => index + 1)
@@ -73,9 +115,15 @@ const walks_per_puzzle = 20
 // A random walk can end at any position, but at the greatest distances it nearly always gets stuck
 // first. The level's examples are there for that.
 fn fresh_position(edit table: Table, distance: Size, taken: [Puzzle], edit rng: Rng) -> Position {
+  claim table.follows(old table)
   claim if succeeds { table.board.numbering.covers(result) }
+  claim if succeeds {
+    every puzzle in taken { puzzle.position != result }
+  }
 
   for _ in 0..walks_per_puzzle {
+    invariant table.follows(old table)
+
     position = solver.walk_outward(edit table, distance, edit rng) else continue
     if is_fresh(position, taken) { return position }
   }

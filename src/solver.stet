@@ -171,10 +171,13 @@ pub fn solve(edit table: Table, start: [Kind]) -> List<Move>? {
 
 // Makes random moves that each lead farther from the goal. Returns none at a dead end.
 pub fn walk_outward(edit table: Table, distance: Size, edit rng: Rng) -> Position? {
+  claim table.follows(old table)
   claim if succeeds and result is some(found) { table.board.numbering.covers(found) }
 
   var position = copy table.board.goal
   for reached in 1..=distance {
+    invariant table.follows(old table)
+
     farther = choices_from(edit table, position).filter(choice => choice.mark == mark_for(reached))
     choice = try rng.choice(farther)
     position = after_move(position, choice.move)
