@@ -118,6 +118,29 @@ pub proof fn no_solution_is_shorter(board: Board, start: [Kind], steps: [Move]) 
   }
 }
 
+proof fn played_from_first(board: Board, start: [Kind], steps: [Move]) {
+  require steps.size > 0, played(board, start, steps) is not none
+  claim is_legal(board, start, steps[0])
+    and played(board, slid(start, steps[0]), steps[1..]) == played(board, start, steps)
+
+  if steps.size > 1 {
+    played_from_first(board, start, steps[..steps.size - 1])
+    prove steps[..steps.size - 1][1..] == steps[1..][..steps.size - 2]
+  }
+}
+
+pub proof fn first_move_is_closer(board: Board, start: [Kind], steps: [Move]) {
+  require solves(board, start, steps)
+  claim if steps.size > 0 and takes(board, start, steps.size) {
+    is_legal(board, start, steps[0]) and takes(board, slid(start, steps[0]), steps.size - 1)
+  }
+
+  if steps.size > 0 {
+    played_from_first(board, start, steps)
+    no_solution_is_shorter(board, slid(start, steps[0]), steps[1..])
+  }
+}
+
 pub proof fn one_move_changes_little(board: Board, position: [Kind], move: Move, count: Int) {
   require takes(board, position, count), is_legal(board, position, move)
   claim takes(board, slid(position, move), count - 1)

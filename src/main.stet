@@ -3,11 +3,17 @@ import cli
 import io
 import system
 import ./board { BadBoard, BadPosition, Board }
+import ./distances { solves, takes }
+import ./moves { Move, is_legal, slid }
 import ./report
 import ./search
 import ./sheet { Difficulty, Grade, PuzzleCount }
 import ./solver
 import ./table_file { BadTable, Table }
+
+// A table is only ever replaced whole, and its bytes are only read by way of a page's check.
+claim never uses files except [files.read, io.save_with]
+claim never uses io.File.read_exact except [table_file.Pages.payload, table_file.has_signature]
 
 // Gives exact hints and graded sheets for small sliding puzzles.
 type Command =
@@ -52,6 +58,10 @@ fn may_replace(path: Path) -> Bool {
 }
 
 fn build(board: Board, table: cli.File) -> Text {
+  claim before table_file.write(written_for, survey, _) {
+    written_for == board and search.has_true_marks(board, survey.marks)
+  }
+
   if not may_replace(table.path()) { fail WouldOverwrite { name: table.text() } }
   survey = search.explore(board)
   io.save_with(table.path(), add => { _ = table_file.write(board, survey, add) })
@@ -61,6 +71,29 @@ fn build(board: Board, table: cli.File) -> Text {
 type Help = next_move | whole_solution
 
 fn advise(take table: Table, typed: Str, help: Help) -> Text {
+  // The hint's move is one closer, and the moves that it says are left are the fewest.
+  claim before report.hint(board, position, solution) {
+    if table.reads_true_file() {
+      board == table.board
+        and solution.size > 0
+        and is_legal(board, position, solution[0])
+        and takes(board, position, solution.size)
+        and takes(board, slid(position, solution[0]), solution.size - 1)
+    }
+  }
+
+  claim before report.solution(board, position, steps) {
+    if table.reads_true_file() {
+      board == table.board and solves(board, position, steps) and takes(board, position, steps.size)
+    }
+  }
+
+  claim if fails Unsolvable and (old table).reads_true_file() {
+    any Board.parse_position(_, _) returned position {
+      every steps: List<Move> { not solves((old table).board, position, steps) }
+    }
+  }
+
   position = table.board.parse_position(typed)
   solution = solver.solve(edit table, position) else fail Unsolvable {}
   if solution.is_empty() { return "This position is the goal already.\n" }
@@ -71,6 +104,15 @@ fn advise(take table: Table, typed: Str, help: Help) -> Text {
 }
 
 fn make_sheet(take table: Table, options: SheetOptions) -> Text {
+  claim before report.puzzle_sheet(board, puzzles, _, _) {
+    sheet.are_different(puzzles)
+      and if table.reads_true_file() { board == table.board and sheet.are_exact(board, puzzles) }
+  }
+
+  claim before report.answer_page(board, puzzles) {
+    last report.puzzle_sheet(board, puzzles, _, _) returned _
+  }
+
   seed = options.seed else Random.below(1_000_000)
   hardest = table.levels.size - 1
   puzzles = sheet.choose(edit table, options.difficulty(), options.count, seed)

@@ -122,6 +122,12 @@ pub fn solve(edit table: Table, start: [Kind]) -> List<Move>? {
     }
   }
 
+  // So its first move, which is the hint, leads exactly one move closer.
+  claim if succeeds and table.is_truthful() and result is some(steps) and steps.size > 0 {
+    is_legal(table.board, start, steps[0])
+      and takes(table.board, slid(start, steps[0]), steps.size - 1)
+  }
+
   // A true table is never accused of contradicting itself.
   claim if table.is_truthful() and all_take_fewer(table.board, table.levels.size) {
     never fails BadTable.inconsistent
@@ -166,6 +172,7 @@ pub fn solve(edit table: Table, start: [Kind]) -> List<Move>? {
     solution.push(move)
   }
 
+  proof distances.first_move_is_closer(table.board, start, solution)
   solution
 }
 

@@ -8,7 +8,7 @@ import ./distances { is_true_mark }
 import ./marks { Mark, mark_at, marks_per_byte, packed_mark }
 import ./numbering { Position }
 import ./page { is_sound, page_size, payload_size }
-import ./search { Level, Survey }
+import ./search { Level, Survey, has_true_marks }
 
 part proofs/table_file
 
@@ -52,6 +52,27 @@ pub spec fn saved_mark(contents: [u8], board: Board, board_id: u64, place: Int) 
   packed_mark(payload, place % marks_per_page)
 }
 
+// Each mark on the file's sound pages is true. Any number of its pages may fail their checks.
+pub spec fn is_true_file(contents: [u8], board: Board, board_id: u64) -> Bool {
+  every position: Position {
+    if board.numbering.covers(position)
+        and saved_mark(contents, board, board_id, board.numbering.place(position)) is some(mark) {
+      is_true_mark(board, position, mark)
+    }
+  }
+}
+
+// A file stays true if each page that's changed then fails its check.
+pub proof fn damage_only_hides_marks(good: [u8], damaged: [u8], board: Board, board_id: u64) {
+  require is_true_file(good, board, board_id), damaged.size == good.size
+  require every number in 0..good.size / page_size {
+    sound_payload(damaged, board_id, number) is none
+      or sound_payload(damaged, board_id, number) == sound_payload(good, board_id, number)
+  }
+
+  claim is_true_file(damaged, board, board_id)
+}
+
 // Passes the table to `add`, a page at a time. The result stands for all that was passed.
 pub fn write<E>(board: Board, survey: Survey, add: fn([u8]) fails E) -> ProofOnly<List<u8>> {
   require survey.marks.size == board.numbering.size().ceil_div(marks_per_byte)
@@ -59,6 +80,10 @@ pub fn write<E>(board: Board, survey: Survey, add: fn([u8]) fails E) -> ProofOnl
     every place in 0..board.numbering.size() {
       saved_mark(result, board, id_of(board), place) == packed_mark(survey.marks, place)
     }
+  }
+
+  claim if succeeds and has_true_marks(board, survey.marks) {
+    is_true_file(result, board, id_of(board))
   }
 
   header = bytes.encode(Header { board: board.description(), levels: survey.levels })
@@ -71,6 +96,14 @@ pub fn write<E>(board: Board, survey: Survey, add: fn([u8]) fails E) -> ProofOnl
     saved_mark(output.written, board, output.board_id, place) == packed_mark(survey.marks, place)
   } by {
     mark_is_on_its_page(output.written, output.board_id, first_page, survey.marks, place)
+  }
+
+  prove every position: Position {
+    if board.numbering.covers(position) {
+      0 <= board.numbering.place(position) < board.numbering.size()
+    }
+  } by {
+    numbering.place_stands_for_position(board.numbering, position)
   }
 
   output.written
@@ -181,6 +214,13 @@ pub spec fn Table.is_truthful(self) -> Bool {
         and @seen_mark(@board.numbering.place(position)) is some(mark) {
       is_true_mark(@board, position, mark)
     }
+  }
+}
+
+// The table's reads have all been of one true file, such as `write` makes, whether damaged or not.
+pub spec fn Table.reads_true_file(self) -> Bool {
+  any contents: List<u8> {
+    @file_holds(contents) and @is_from(contents) and is_true_file(contents, @board, @pages.board_id)
   }
 }
 

@@ -41,3 +41,10 @@ proof fn mark_is_on_its_page(
   claim sound_payload(contents, board_id, first_page + place / marks_per_page) is some(payload)
     and packed_mark(payload, place % marks_per_page) == packed_mark(packed, place)
 }
+
+proof fn true_file_makes_truthful_table(table: Table, contents: [u8]) {
+  about table.is_from(contents), table.is_truthful()
+  claim if table.is_from(contents) and is_true_file(contents, table.board, table.pages.board_id) {
+    table.is_truthful()
+  }
+}
