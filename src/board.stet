@@ -1,5 +1,6 @@
 // A board is written as a picture of its goal, with # for a wall, . for a gap and a label for each
 // tile. Tiles that have the same label look alike.
+import ./counting { has_more_arrangements }
 import ./numbering { Kind, Numbering, Position, max_arrangements, max_kinds, max_squares }
 
 pub const gap: Kind = 0
@@ -72,23 +73,62 @@ fn picture_rows(text: Str) -> List<List<Str>> {
 
 pub fn Board.parse(text: Str) -> Board {
   rows = picture_rows(text)
-  var spots = List<Spot>(), goal = List<Kind>()
-  var labels: List<Text> = [gap_label]
+  var spots = List<Spot>(), pieces = List<Text>()
   for row, words in rows {
     for column, word in words {
       if word == wall_label { continue }
-      if spots.size == max_squares { fail BadBoard.too_many_squares }
-      kind = labels.find_where(label => label == word) else labels.size
-      if kind == labels.size { labels.push(word) }
-      goal.push(Kind.of(kind) else fail BadBoard.too_many_arrangements)
       spots.push(Spot { row, column })
+      pieces.push(word)
     }
   }
 
+  Board.of(rows.size, rows.first()?.size else 0, spots, pieces)
+}
+
+// `pieces` has the label of what's on each of the spots, at the goal.
+fn Board.of(height: Size, width: Size, take spots: List<Spot>, pieces: [Text]) -> Board {
+  require spots.size == pieces.size
+
+  // Every board within the limits is accepted, and no other.
+  claim succeeds
+    == (pieces.size <= 64
+      and pieces.has(gap_label)
+      and pieces.any(label => label != gap_label)
+      and not has_more_arrangements(pieces, 500_000_000))
+
+  if pieces.size > max_squares { fail BadBoard.too_many_squares }
+  var labels: List<Text> = [gap_label]
+  var goal = List<Kind>()
+  for done, piece in pieces {
+    invariant goal.size == done and 1 <= labels.size <= max_kinds and labels[0] == gap_label
+    invariant labels.all_distinct(label => label)
+    invariant every kind in 1..labels.size { pieces.has(labels[kind]) }
+    invariant every square in 0..done { labels.get(goal[square]) == pieces[square] }
+
+    kind = labels.find(piece) else labels.size
+    if kind == labels.size { labels.push(piece) }
+    proof if kind == max_kinds and pieces.has(gap_label) {
+      thirteen_labels_are_too_many(pieces, labels)
+    }
+
+    goal.push(Kind.of(kind) else fail BadBoard.too_many_arrangements)
+  }
+
+  proof counting.names_do_not_matter(goal, pieces)
   if labels.size == 1 { fail BadBoard.no_tile }
   if not goal.has(gap) { fail BadBoard.no_gap }
   places = Numbering.of(goal) else fail BadBoard.too_many_arrangements
-  Board { height: rows.size, width: rows[0].size, spots, labels, goal, numbering: places }
+  Board { height, width, spots, labels, goal, numbering: places }
+}
+
+proof fn thirteen_labels_are_too_many(pieces: [Text], labels: [Text]) {
+  require labels.size == 13,
+    labels.all_distinct(label => label),
+    every label in labels { pieces.has(label) }
+  claim has_more_arrangements(pieces, max_arrangements)
+
+  counting.different_pieces_multiply(pieces, labels)
+  prove counting.factorial(13) == 6_227_020_800 by { unfold counting.factorial(13) 14 }
 }
 
 // Returns a line for each row. The lines are all as long as each other.

@@ -6,8 +6,9 @@
 // a sum of one such number for each square.
 
 import ./bit_set { with_bit }
+import ./counting { exchanges, factorial, has_more_arrangements }
 
-part cursor, proofs/cursor, proofs/numbering
+part cursor, proofs/counting, proofs/cursor, proofs/numbering
 
 pub const max_arrangements = 500_000_000
 pub const max_squares = 64
@@ -63,6 +64,8 @@ pub spec fn Numbering.arrangement(self, place: Int) -> [Kind] {
 // last stride's worth of bags with that piece added.
 pub fn Numbering.of(pieces: [Kind]) -> Numbering? {
   claim if result is some(made) { made.covers(pieces) and made.size() <= max_arrangements }
+  claim if result is some(made) { made.size() * exchanges(pieces) == factorial(pieces.size) }
+  claim (result is none) == has_more_arrangements(pieces, 500_000_000)
 
   var bags: List<Bag> = [
     Bag { counts: [0; max_kinds], starts: [0; max_kinds + 1], arrangements: 1 },
@@ -73,6 +76,7 @@ pub fn Numbering.of(pieces: [Kind]) -> Numbering? {
 
     // So far, the last bag has all the pieces of the earlier kinds.
     invariant every done in 0..kind { bags[bags.size - 1].counts[done] == pieces.count_of(done) }
+    invariant are_part_of(bags, pieces, kind, 0)
 
     strides[kind] = bags.size
     for added in 0..pieces.count(piece => piece == kind) {
@@ -81,6 +85,7 @@ pub fn Numbering.of(pieces: [Kind]) -> Numbering? {
       invariant has_none_from(bags, kind + 1) and repeats(bags, strides[kind], kind)
       invariant every done in 0..kind { bags[bags.size - 1].counts[done] == pieces.count_of(done) }
       invariant bags[bags.size - 1].counts[kind] == added
+      invariant are_part_of(bags, pieces, kind, added)
 
       spec before = bags
       for copied in 0..strides[kind] {
@@ -89,13 +94,18 @@ pub fn Numbering.of(pieces: [Kind]) -> Numbering? {
         invariant every at in 0..bags.size { is_linked(bags, strides, at) }
         invariant every at in 0..bags.size { is_counted(bags, strides, at) }
         invariant has_none_from(bags, kind + 1) and repeats(bags, strides[kind], kind)
+        invariant bags[..before.size] == before and are_part_of(bags, pieces, kind, added + 1)
 
         var counts = copy bags[bags.size - strides[kind]].counts
         counts[kind] += 1
         bag = next_bag(bags, strides, counts)
 
         // The full bag has at least as many arrangements as any other.
-        if bag.arrangements > max_arrangements { return none }
+        if bag.arrangements > max_arrangements {
+          proof large_bag_means_too_many(bags, strides, bag, pieces)
+          return none
+        }
+
         spec earlier = bags
         bags.push(bag)
         prove every at in 0..earlier.size { is_counted(bags, strides, at) } by {
@@ -105,6 +115,7 @@ pub fn Numbering.of(pieces: [Kind]) -> Numbering? {
     }
   }
 
+  proof bag_has_textbook_count(bags, strides, bags.size - 1, pieces)
   Numbering { bags, strides }
 }
 
