@@ -1,3 +1,5 @@
+import codec
+import sha256
 import system { FakeDisk }
 
 with Fs, Disk, FileInfo, FileControl = FakeDisk.new()
@@ -25,6 +27,13 @@ test "every mark and level reads back" {
   expect table.page_count == 5
   expect table.levels == survey.levels
   for place in 0..40_320 { expect table.mark(place) == mark_at(survey.marks, place) }
+}
+
+// If places or marks were laid out another way, old tables would pass their checks and mislead. So
+// if that's why this fails, change the version in the signature as well as the hash.
+test "a table's bytes are the same as in the first version" {
+  expect codec.hex(sha256.sha256(table_bytes("R R # B\nR . . B\n# Y B #")))
+    == "f251c7b00eaa1fcb59d747f82c373a47ddde082649d5a267c9abe167e8d9060a"
 }
 
 test "a table is refused for a board that differs in its goal, labels, shape or walls" {
@@ -69,4 +78,13 @@ test "a file of the wrong size or kind, or with a damaged header, doesn't open" 
   number = each(0, 1)
   contents[number * page_size + header_at] ^= 1
   expect open_bytes(contents) fails BadTable.damaged_page(number)
+}
+
+test "a table that has lost or gained a whole page doesn't open" {
+  contents = table_bytes(ours)
+  number = each(2..5)
+  (before, after) = (contents[..number * page_size], contents[(number + 1) * page_size..])
+  sealed = contents.chunk(number, page_size)
+  expect open_bytes(concat([before, after])) fails BadTable.wrong_size
+  expect open_bytes(concat([before, sealed, sealed, after])) fails BadTable.wrong_size
 }
