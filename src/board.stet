@@ -101,8 +101,6 @@ fn Board.of(height: Size, width: Size, take spots: List<Spot>, pieces: [Text]) -
   var goal = List<Kind>()
   for done, piece in pieces {
     invariant goal.size == done and 1 <= labels.size <= max_kinds and labels[0] == gap_label
-    invariant labels.all_distinct(label => label)
-    invariant every kind in 1..labels.size { pieces.has(labels[kind]) }
     invariant every square in 0..done { labels.get(goal[square]) == pieces[square] }
 
     kind = labels.find(piece) else labels.size
@@ -128,7 +126,6 @@ proof fn thirteen_labels_are_too_many(pieces: [Text], labels: [Text]) {
   claim has_more_arrangements(pieces, max_arrangements)
 
   counting.different_pieces_multiply(pieces, labels)
-  prove counting.factorial(13) == 6_227_020_800 by { unfold counting.factorial(13) 14 }
 }
 
 // Returns a line for each row. The lines are all as long as each other.

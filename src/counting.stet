@@ -29,8 +29,6 @@ pub proof fn any_piece_may_be_last<T: Exact>(pieces: [T], at: Int) {
     prove pieces.without(at)[..last - 1] == pieces[..last].without(at)
     prove exchanges(pieces.without(at))
       == exchanges(pieces[..last].without(at)) * pieces.without(at).count_of(pieces[last])
-  } else {
-    prove pieces.without(at) == pieces[..last]
   }
 }
 
@@ -46,8 +44,6 @@ pub proof fn names_do_not_matter<A: Exact, B: Exact>(a: [A], b: [B]) {
   if a.size > 0 {
     last = a.size - 1
     names_do_not_matter(a[..last], b[..last])
-    prove every end in 0..=a.size { a[..end].count_of(a[last]) == b[..end].count_of(b[last]) }
-    prove a[..a.size].count_of(a[last]) == b[..a.size].count_of(b[last])
   }
 }
 
@@ -63,20 +59,8 @@ pub proof fn different_pieces_multiply<T: Exact>(pieces: [T], different: [T]) {
     if not rest.has(last) and different.find(last) is some(at) {
       different_pieces_multiply(rest, different.without(at))
       prove pieces.count_of(last) == 1
-      products_keep_order(
-        factorial(different.size - 1) * exchanges(rest),
-        factorial(rest.size),
-        different.size,
-        pieces.size,
-      )
     } else {
       different_pieces_multiply(rest, different)
-      products_keep_order(
-        factorial(different.size) * exchanges(rest),
-        factorial(rest.size),
-        pieces.count_of(last),
-        pieces.size,
-      )
     }
   }
 }

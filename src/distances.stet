@@ -123,10 +123,7 @@ proof fn played_from_first(board: Board, start: [Kind], steps: [Move]) {
   claim is_legal(board, start, steps[0])
     and played(board, slid(start, steps[0]), steps[1..]) == played(board, start, steps)
 
-  if steps.size > 1 {
-    played_from_first(board, start, steps[..steps.size - 1])
-    prove steps[..steps.size - 1][1..] == steps[1..][..steps.size - 2]
-  }
+  if steps.size > 1 { played_from_first(board, start, steps[..steps.size - 1]) }
 }
 
 pub proof fn first_move_is_closer(board: Board, start: [Kind], steps: [Move]) {

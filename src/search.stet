@@ -58,16 +58,12 @@ pub fn explore(board: Board, words_per_strip: Size = 512) -> Survey {
   visit(edit packed, edit frontier, board.numbering.place_of(board.goal), 0)
   prove every place: Int {
     is_at(board, place, 0) == (place == board.numbering.place(board.goal))
-  } by {
-    only_goal_is_at_zero(board, place)
   }
 
   var count = 1
   while count > 0 {
+    // Each place up to this distance has its mark, and the frontier is those at just this distance.
     invariant is_marked_to(board, packed, levels.size) and is_level(board, frontier, levels.size)
-    invariant every place: Int {
-      not has_member(next, place) and (count > 0 or not has_member(frontier, place))
-    }
 
     levels.push(Level { count, examples: spread_examples(frontier, count) })
     count = advance(board, links, edit packed, frontier, edit next, levels.size, words_per_strip)
@@ -98,8 +94,6 @@ fn advance(
 
   var count: Size = 0, start: Size = 0
   while start < frontier.size {
-    invariant is_partly_marked(board, packed, next, distance)
-    invariant every place: Int { count > 0 or not has_member(next, place) }
     invariant covers_neighbors(board, packed, frontier, 0, 64 * start, [])
 
     end = min(start + strips_per_batch * words_per_strip, frontier.size)
@@ -116,8 +110,6 @@ fn advance(
     })
 
     for strip, found in finds {
-      invariant is_partly_marked(board, packed, next, distance)
-      invariant every place: Int { count > 0 or not has_member(next, place) }
       invariant covers_neighbors(
         board,
         packed,
@@ -137,7 +129,6 @@ fn advance(
         )
       }
 
-      prove are_neighbors(board, frontier, found)
       spec (packed_before, next_before) = (packed, next)
       count += visit_unmarked(edit packed, edit next, found, distance)
       proof finds_are_at_distance(
@@ -160,7 +151,6 @@ fn visit_unmarked(edit packed: [u8], edit next: [u64], found: [u32], distance: S
   var count: Size = 0
   for done, place in found {
     invariant has_visited(found[..done], distance, old packed, old next, packed, next)
-    invariant count > 0 or next == old next
 
     if mark_at(packed, place) != unreachable { continue }
     visit(edit packed, edit next, place, distance)
@@ -205,12 +195,8 @@ fn unmarked_neighbors(
 
   var found = List<u32>(), cursor = board.numbering.cursor()
   for word in first_word..end_word {
-    invariant cursor.fits(board.numbering) and are_neighbors(board, frontier, found)
-    invariant covers_neighbors(board, packed, frontier, 64 * first_word, 64 * word, found)
-
     for bit in Bits { left: frontier[word] } {
       invariant cursor.fits(board.numbering) and are_neighbors(board, frontier, found)
-      invariant covers_neighbors(board, packed, frontier, 64 * first_word, 64 * word, found)
       invariant every at in 0..64 {
         if has_bit(_rest.left, at) { has_bit(frontier[word], at) }
       }
@@ -222,7 +208,6 @@ fn unmarked_neighbors(
       }
 
       cursor.seek(board.numbering, 64 * word + bit)
-      prove has_member(frontier, 64 * word + bit)
       add_neighbors(edit found, board, links, packed, cursor)
     }
   }
@@ -239,11 +224,6 @@ fn Links.of(board: Board) -> Links {
   var squares = u64(0), adjacent = [u64(0); max_squares]
   for square, spot in board.spots {
     invariant square <= 64 and every bit in 0..64 { has_bit(squares, bit) == (bit < square) }
-    invariant every a in 0..64 {
-      every b in 0..64 {
-        has_bit(adjacent[a], b) == (a < square and touch(board, a, b))
-      }
-    }
 
     squares = with_bit(squares, square, true)
     for other, other_spot in board.spots {
@@ -281,7 +261,6 @@ inline fn add_neighbors(
   claim has_neighbors_of(board, packed, board.numbering.place(cursor.position()), found)
 
   spec position = cursor.position()
-  spec from = board.numbering.place(position)
   proof numbering.cursor_is_at_arrangement(cursor, board.numbering)
   proof place_gives_position(board, position)
   few = if links.has_fewer_gaps_than_tiles { cursor.gaps } else { links.squares & ~cursor.gaps }
@@ -291,8 +270,6 @@ inline fn add_neighbors(
   }
 
   for square in Bits { left: few } {
-    invariant (old found).is_prefix_of(found)
-    invariant every at in (old found).size..found.size { is_step(board, from, found[at]) }
     invariant every a in 0..64 {
       if has_bit(_rest.left, a) { has_bit(few, a) }
     }
@@ -305,17 +282,9 @@ inline fn add_neighbors(
       }
     }
 
-    spec earlier = found
     others = links.adjacent[square] & ~few
-    prove every b in 0..64 {
-      has_bit(others, b) == can_exchange(board, position, square, b)
-    } by {
-      prove has_bit(others, b) == (has_bit(links.adjacent[square], b) and not has_bit(few, b))
-    }
 
     for other in Bits { left: others } {
-      invariant earlier.is_prefix_of(found)
-      invariant every at in (old found).size..found.size { is_step(board, from, found[at]) }
       invariant every b in 0..64 {
         if has_bit(_rest.left, b) { has_bit(others, b) }
       }

@@ -74,10 +74,6 @@ pub fn choose(
   var rng = random.new(seed), puzzles = List<Puzzle>()
   for distance in plan_distances(table.levels, difficulty, count) {
     invariant table.follows(old table) and are_different(puzzles)
-    invariant if table.is_truthful() { are_exact(table.board, puzzles) }
-    invariant every puzzle in puzzles {
-      has_difficulty(difficulty, puzzle.solution.size, table.levels.size - 1)
-    }
 
     position = fresh_position(edit table, distance, puzzles, edit rng)
     solution = solver.solve(edit table, position) else fail BadTable.inconsistent

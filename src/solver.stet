@@ -44,7 +44,6 @@ fn choices_from(edit table: Table, position: [Kind]) -> List<Choice> {
   var choices = List<Choice>()
   for done, move in options {
     invariant table.follows(old table) and choices.map(choice => choice.move) == options[..done]
-    invariant if table.is_truthful() { has_true_marks(table.board, position, choices) }
 
     prove is_legal(table.board, position, move)
     choices.push(Choice { move, mark: mark_of(edit table, after_move(position, move)) })
@@ -98,8 +97,6 @@ proof fn true_marks_give_hint(
     every left: Int {
       if takes(board, slid(position, choice.move), left) { choice.mark == left % 3 }
     }
-  } by {
-    distances.true_mark_is_distance(board, slid(position, choice.move), choice.mark, left)
   }
 
   hint_is_one_closer(board, position, count, choices)
@@ -183,8 +180,6 @@ pub fn walk_outward(edit table: Table, distance: Size, edit rng: Rng) -> Positio
 
   var position = copy table.board.goal
   for reached in 1..=distance {
-    invariant table.follows(old table)
-
     farther = choices_from(edit table, position).filter(choice => choice.mark == mark_for(reached))
     choice = try rng.choice(farther)
     position = after_move(position, choice.move)

@@ -130,7 +130,6 @@ fn Output.add_section<E>(edit self, section: [u8], add: fn([u8]) fails E) {
     sealed =
       page.seal(section[index * payload_size..].first_items(payload_size), @board_id, @page_count)
     add(sealed)
-    proof one_more_page(@written, @board_id, @page_count, sealed)
     @written = proof_only(@written + sealed)
     @page_count += 1
   }

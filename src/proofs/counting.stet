@@ -32,12 +32,8 @@ proof fn bag_has_textbook_count(bags: [Bag], strides: [Int; max_kinds], at: Int,
   decreases (at, max_kinds + 1)
   claim bags[at].arrangements * exchanges(pieces) == factorial(pieces.size)
 
-  prove is_linked(bags, strides, at) and is_summed(bags, strides, at)
-
-  size_is_sum_of_counts(pieces)
   if at > 0 {
     starts_have_textbook_count(bags, strides, at, pieces, max_kinds)
-    prove pieces.count(piece => piece < max_kinds) == pieces.size > 0
   }
 }
 
@@ -82,22 +78,10 @@ proof fn more_pieces_have_as_many(bags: [Bag], strides: [Int; max_kinds], at: In
   decreases pieces.size
   claim bags[at].arrangements * exchanges(pieces) <= factorial(pieces.size)
 
-  prove is_linked(bags, strides, at)
-
   if pieces.find_where(kind => pieces.count_of(kind) > bags[at].counts[kind]) is some(spare) {
     more_pieces_have_as_many(bags, strides, at, pieces.without(spare))
     counting.any_piece_may_be_last(pieces, spare)
-    counting.products_keep_order(
-      bags[at].arrangements * exchanges(pieces.without(spare)),
-      factorial(pieces.size - 1),
-      pieces.count_of(pieces[spare]),
-      pieces.size,
-    )
   } else {
-    prove every kind in 0..max_kinds { pieces.count_of(kind) == bags[at].counts[kind] } by {
-      cases pieces.has(Kind(kind))
-    }
-
     bag_has_textbook_count(bags, strides, at, pieces)
   }
 }
@@ -115,12 +99,6 @@ proof fn large_bag_means_too_many(
   require every other in 0..max_kinds { bag.counts[other] <= pieces.count_of(other) }
   require bag.arrangements > max_arrangements
   claim has_more_arrangements(pieces, max_arrangements)
-
-  prove every at in 0..bags.size {
-    is_linked(bags + [bag], strides, at) and is_summed(bags + [bag], strides, at)
-  } by {
-    prove is_linked(bags, strides, at) and is_summed(bags, strides, at)
-  }
 
   more_pieces_have_as_many(bags + [bag], strides, bags.size, pieces)
 }

@@ -32,9 +32,6 @@ proof fn only_first_bag_is_empty(numbering: Numbering, bag: Int) {
   require 0 <= bag < numbering.bags.size
   claim (numbering.bags[bag].counts.sum() == 0) == (bag == 0)
   claim if bag == 0 { numbering.bags[bag].arrangements == 1 }
-
-  prove is_linked(numbering.bags, numbering.strides, bag)
-  prove is_counted(numbering.bags, numbering.strides, bag)
 }
 
 proof fn every_bag_has_an_arrangement(numbering: Numbering, bag: Int) {
@@ -42,13 +39,8 @@ proof fn every_bag_has_an_arrangement(numbering: Numbering, bag: Int) {
   decreases bag
   claim numbering.bags[bag].arrangements > 0
 
-  prove is_linked(numbering.bags, numbering.strides, bag)
-  prove is_counted(numbering.bags, numbering.strides, bag)
-
   if numbering.bags[bag].counts.find_where(count => count > 0) is some(kind) {
     every_bag_has_an_arrangement(numbering, bag - numbering.strides[kind])
-    starts_rise(numbering, bag, 0, kind)
-    starts_rise(numbering, bag, kind + 1, max_kinds)
   }
 }
 
@@ -62,9 +54,6 @@ proof fn first_kind_is_in_bag(numbering: Numbering, bag: Int, kind: Kind, place:
       and numbering.bags[rest].counts.sum() == from.counts.sum() - 1
       and place - from.starts[kind] < numbering.bags[rest].arrangements
   }
-
-  prove is_linked(numbering.bags, numbering.strides, bag)
-  prove is_counted(numbering.bags, numbering.strides, bag)
 }
 
 proof fn one_more_square(numbering: Numbering, position: [Kind], square: Int) {
@@ -74,8 +63,6 @@ proof fn one_more_square(numbering: Numbering, position: [Kind], square: Int) {
   claim numbering.place(position[..square + 1])
     == numbering.place(position[..square])
       + start_of(numbering, bag_after(numbering, position[..square]), position[square])
-
-  prove position[..square + 1] == position[..square] + [position[square]]
 
   place_with_one_more(numbering, numbering.bags.size - 1, position[..square], position[square])
 }
@@ -99,10 +86,7 @@ proof fn cursor_is_covered(cursor: Cursor, numbering: Numbering, square: Int) {
   prove is_linked(numbering.bags, numbering.strides, cursor.bags[square])
 
   only_first_bag_is_empty(numbering, cursor.bags[square])
-  if square < cursor.squares {
-    cursor_is_covered(cursor, numbering, square + 1)
-    prove cursor.position()[square..] == [cursor.kinds[square]] + cursor.position()[square + 1..]
-  }
+  if square < cursor.squares { cursor_is_covered(cursor, numbering, square + 1) }
 }
 
 proof fn place_in_two_parts(numbering: Numbering, bag: Int, position: [Kind], cut: Int) {
@@ -116,8 +100,6 @@ proof fn place_in_two_parts(numbering: Numbering, bag: Int, position: [Kind], cu
 
   if cut > 0 {
     place_in_two_parts(numbering, bag - numbering.strides[position[0]], position[1..], cut - 1)
-    prove position[..cut][1..] == position[1..][..cut - 1]
-      and position[1..][cut - 1..] == position[cut..]
   }
 }
 
@@ -133,9 +115,6 @@ proof fn swap_leaves_rest(cursor: Cursor, numbering: Numbering, low: Int, high: 
   after = swapped(before, low, high)
   sums_are_places(cursor, numbering, high + 1)
   sums_are_places(cursor, numbering, cursor.squares)
-  place_in_two_parts(numbering, numbering.bags.size - 1, before, high + 1)
   place_in_two_parts(numbering, numbering.bags.size - 1, after, high + 1)
-  prove after[high + 1..] == before[high + 1..]
   prove after[..high + 1] == swapped(before[..high + 1], low, high)
-  prove bag_after(numbering, after[..high + 1]) == bag_after(numbering, before[..high + 1])
 }

@@ -43,12 +43,6 @@ proof fn place_gives_position(board: Board, position: [Kind]) {
   numbering.all_are_as_long(board.numbering, position, board.goal)
 }
 
-proof fn only_goal_is_at_zero(board: Board, place: Int) {
-  claim is_at(board, place, 0) == (place == board.numbering.place(board.goal))
-
-  place_gives_position(board, board.goal)
-}
-
 proof fn what_mark_within_means(board: Board, place: Int, distance: Int) {
   require 0 <= place < board.numbering.size(), distance <= 1 << 56
   decreases distance + 1
@@ -193,7 +187,6 @@ proof fn steps_are_exchanges(
     (a, b) = if from_gaps { (move.to, move.from) } else { (move.from, move.to) }
     prove can_exchange(board, position, a, b)
     prove slid(position, move) == swapped(position, min(a, b), max(a, b))
-    prove exchanged(board, position, a, b) == board.numbering.place(slid(position, move))
   }
 }
 
@@ -308,7 +301,6 @@ proof fn level_is_complete(
     if is_at(board, to, distance) { has_member(next, to) }
   } by {
     next_is_unmarked_neighbor(board, to, distance)
-    prove not is_unmarked(packed, to)
   }
 }
 
@@ -330,7 +322,6 @@ proof fn nothing_is_beyond(board: Board, position: [Kind], empty: Size, count: I
           == is_within(board, slid(position, move), empty - 1)
       }
     } by {
-      distances.move_can_be_undone(board, position, move)
       nothing_is_beyond(board, slid(position, move), empty, count - 1)
     }
   }
@@ -354,14 +345,6 @@ proof fn mark_is_final(board: Board, position: [Kind], empty: Size) {
     } else {
       nothing_is_beyond(board, position, empty, count)
     }
-  }
-
-  prove every count: Int {
-    if count >= empty and is_within(board, position, count) {
-      is_within(board, position, count - 1)
-    }
-  } by {
-    distances.more_moves_do_too(board, position, empty - 1, count - 1)
   }
 }
 

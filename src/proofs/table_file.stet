@@ -15,20 +15,6 @@ spec fn has_piece(
     )
 }
 
-proof fn one_more_page(contents: [u8], board_id: u64, count: Size, sealed: [u8]) {
-  require contents.size == count * page_size, is_sound(sealed, board_id, count)
-  claim sound_payload(contents + sealed, board_id, count) == sealed[..payload_size]
-  claim every number in 0..count {
-    sound_payload(contents + sealed, board_id, number) == sound_payload(contents, board_id, number)
-  }
-
-  prove (contents + sealed)[count * page_size..(count + 1) * page_size] == sealed
-  prove every number in 0..count {
-    (contents + sealed)[number * page_size..(number + 1) * page_size]
-      == contents[number * page_size..(number + 1) * page_size]
-  }
-}
-
 proof fn mark_is_on_its_page(
   contents: [u8],
   board_id: u64,
