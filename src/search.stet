@@ -283,7 +283,6 @@ inline fn add_neighbors(
     }
 
     others = links.adjacent[square] & ~few
-
     for other in Bits { left: others } {
       invariant every b in 0..64 {
         if has_bit(_rest.left, b) { has_bit(others, b) }

@@ -1,6 +1,7 @@
 import system { FakeDisk }
-import ./fixtures { in_model_form, table_for }
+import ./fixtures { in_model_form, saved_table, table_for }
 import ./model
+import ./search
 
 with Fs, Disk, FileInfo, FileControl = FakeDisk.new()
 
@@ -47,4 +48,13 @@ test "a mixed sheet has every grade, and its seed decides it" {
   expect puzzles.map(puzzle => grade_of(puzzle.solution.size, 21)) == Grade.all
   expect choose(edit table, :mixed, 4, 1) == puzzles
   expect choose(edit table, :mixed, 4, 2) != puzzles
+}
+
+test "a header whose example is too easy, or can't be solved, gives no sheet" {
+  board = Board.parse("A B .")
+  var survey = search.explore(board)
+  example = board.numbering.place_of(board.parse_position(each(". A B", "B A .")))
+  survey.levels.push(Level { count: 1, examples: [example] })
+  var table = saved_table(board, survey)
+  expect choose(edit table, :moves(3), 1, 1) fails BadTable.inconsistent
 }
