@@ -11,9 +11,19 @@ import ./sheet { Difficulty, Grade, PuzzleCount }
 import ./solver
 import ./table_file { BadTable, Table }
 
-// A table is only ever replaced whole, and its bytes are only read by way of a page's check.
+// Past its signature, a table is only read a checked page at a time.
+claim never uses files except [
+  read_board,
+  may_replace,
+  io.save_with,
+  io.open,
+  io.File.size,
+  table_file.has_signature,
+  table_file.Pages.payload,
+]
+
+// A file is only ever replaced whole.
 claim never uses files except [files.read, io.save_with]
-claim never uses io.File.read_exact except [table_file.Pages.payload, table_file.has_signature]
 
 // Gives exact hints and graded sheets for small sliding puzzles.
 type Command =
