@@ -54,23 +54,40 @@ character, the spaces are optional.
 | 3 | The table is damaged, or isn't this board's. |
 
 ## What's proved, and what's tested
-Proved:
+Proved, of the calls that finish:
 - Every arrangement has exactly one place in the table, and every place has an arrangement. The
-  search uses a faster way to find places, which is only tested against the proved one.
-- No board with too many arrangements is accepted. That the others are accepted is only tested.
-- Whatever a table holds, a solution that's found has only legal moves, and ends at the goal.
-- Given the true marks of a solvable position and its neighbors, the rule that picks a hint always
-  finds a move, unless it's at the goal, and that move is exactly one closer. That the search writes
-  true marks, and that they're read back from the right spot, is only tested.
+  search's faster way to find places gives the same ones.
+- A board is accepted exactly when it has a tile, a gap, at most 64 squares and at most 500,000,000
+  arrangements, by the textbook formula. Splitting its file into squares is only tested.
+- The search gives every arrangement its true mark: its fewest moves modulo three, or "can't be
+  reached" exactly when no moves solve it.
+- Each mark is put on a sound page, at the spot that it's read from. A mark that's read is the one
+  that the file holds there, on a page that passed its check. Saving the pages to disk is only tested.
 - A page passes its check exactly when its checksum, its number and its board's id are right.
   Changing any one byte makes it fail. Wider damage is left to the 64-bit checksum.
+- Whatever a table holds, a solution has only legal moves and ends at the goal, and a sheet has no
+  puzzle twice.
+- From a table as it was built, or one whose damaged pages all fail their checks:
+  - A hint is a legal move that leads exactly one move closer, and a solution is a shortest one.
+  - A position is called impossible only if no moves solve it.
+  - Each puzzle on a sheet needs exactly as many moves as its answer has.
 
-Checked on every run: that the table's header holds this very board, every page that's read, and
-that each puzzle's solution is as long as the sheet says.
+  These take it that the file keeps its size, and that nothing writes into it during the command.
+  They stop at the moves and positions that are handed over to be put into words.
+
+Checked on every run: that the table's header holds this very board, that the file is as long as it
+should be, every page that's read, and that each puzzle's solution is as long as was asked for.
 
 Only tested:
-- The marks, the "can't be solved" verdicts and the sheets' difficulty and lack of repeats, against a
-  plain model on generated boards. The 3 by 3 and 3 by 4 puzzles' counts match published figures.
-- That no command answers from a damaged page or another board's table.
+- That the commands finish, and that a sound table is never refused.
+- Reading boards and positions, and all wording and layout. Printed hints, solutions, sheets and
+  answer pages are played on a plain model, on generated boards of up to 64 squares with walls and
+  look-alikes.
+- The header, with its counts and examples for each distance. So is what rests on it: the hardest
+  position's moves, from which the grades are measured, and that a sheet is as full as it can be. The
+  counts match the model's, the 3 by 3 and 3 by 4 puzzles' published figures, and a formula for a
+  corridor of 64 squares.
+- That a command which needs a damaged page, or is given another board's table or one of the wrong
+  size, prints nothing and exits with 3. Each page of a table is damaged in turn.
 - That a build which is killed, loses power or meets a failing disk leaves the old table or the new.
-- Reading boards and positions, and all wording and layout.
+- That a table's bytes are the same as in the first version, for one sample board.
