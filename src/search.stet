@@ -194,8 +194,19 @@ fn unmarked_neighbors(
   claim covers_neighbors(board, packed, frontier, 64 * first_word, 64 * end_word, result)
 
   var found = List<u32>(), cursor = board.numbering.cursor()
-  for word in first_word..end_word {
-    for bit in Bits { left: frontier[word] } {
+  for index, members in frontier[first_word..end_word] {
+    invariant covers_neighbors(
+      board,
+      packed,
+      frontier,
+      64 * first_word,
+      64 * (first_word + index),
+      found,
+    )
+
+    if members == 0 { continue }
+    word = first_word + index
+    for bit in Bits { left: members } {
       invariant cursor.fits(board.numbering) and are_neighbors(board, frontier, found)
       invariant every at in 0..64 {
         if has_bit(_rest.left, at) { has_bit(frontier[word], at) }
