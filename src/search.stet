@@ -94,6 +94,7 @@ fn advance(
 
   var count: Size = 0, start: Size = 0
   while start < frontier.size {
+    // Every neighbor of the earlier batches' places has been marked.
     invariant covers_neighbors(board, packed, frontier, 0, 64 * start, [])
 
     end = min(start + strips_per_batch * words_per_strip, frontier.size)
@@ -207,6 +208,7 @@ fn unmarked_neighbors(
     if members == 0 { continue }
     word = first_word + index
     for bit in Bits { left: members } {
+      // All that has been found is a move away from the frontier.
       invariant cursor.fits(board.numbering) and are_neighbors(board, frontier, found)
       invariant every at in 0..64 {
         if has_bit(_rest.left, at) { has_bit(frontier[word], at) }

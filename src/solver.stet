@@ -45,7 +45,6 @@ fn choices_from(edit table: Table, position: [Kind]) -> List<Choice> {
   for done, move in options {
     invariant table.follows(old table) and choices.map(choice => choice.move) == options[..done]
 
-    prove is_legal(table.board, position, move)
     choices.push(Choice { move, mark: mark_of(edit table, after_move(position, move)) })
   }
 
