@@ -1,5 +1,6 @@
 // These tests run the real main on a simulated machine.
 import random
+import sim
 import server/scenarios {
   CommandResult, check_all_or_nothing, check_concurrent, read_file, read_file_bytes, run_command,
   write_file,
@@ -235,6 +236,21 @@ test "a build doesn't replace a file that isn't a table" with scenarios {
     expect run_command("build {each("five", "twins")} five")
       == refuses(2, "five isn't a table, so it wasn't replaced")
     expect read_file("five") == five
+  })
+}
+
+test "a file that's saved under the table's name during the search is kept" with scenarios {
+  with_table(() => {
+    // The third file operation is the first after the search.
+    (result, _) = sim.pause_at_file_operation(
+      3,
+      1m,
+      () => run_command("build twins new"),
+      _ => { write_file("new", "my notes") },
+    )
+
+    expect result == refuses(2, "new isn't a table, so it wasn't replaced")
+    expect read_file("new") == "my notes"
   })
 }
 
