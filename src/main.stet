@@ -72,6 +72,11 @@ fn build(board: Board, table: cli.File) -> Text {
     written_for == board and search.has_true_marks(board, survey.marks)
   }
 
+  // What's replaced was looked at after all the slow work, and not only before it.
+  claim if succeeds {
+    after table_file.write returned _ { may_replace returned true }
+  }
+
   if not may_replace(table.path()) { fail WouldOverwrite { name: table.text() } }
   survey = search.explore(board)
   io.save_with(table.path(), add => { _ = table_file.write(board, survey, add) })

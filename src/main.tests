@@ -254,6 +254,37 @@ test "a file that's saved under the table's name during the search is kept" with
   })
 }
 
+test "a file that's saved during a build is kept, but for the last instant" with scenarios {
+  before = each("missing", "empty", "table")
+  with_table(() => {
+    var refused = List<Int>(), lost = List<Int>()
+    for operation in 1..=20 {
+      name = "file{operation}"
+      if before == "empty" { write_file(name, "") }
+      if before == "table" { expect run_command("build five {name}").exit_code == 0 }
+      (result, saved) = sim.pause_at_file_operation(
+        operation,
+        1m,
+        () => run_command("build twins {name}"),
+        _ => { write_file(name, "my notes") },
+      )
+
+      if saved is none { break }
+      expect operation < 20  // So no operation is left out.
+      if result.exit_code != 0 {
+        expect result == refuses(2, "{name} isn't a table, so it wasn't replaced")
+        expect read_file(name) == "my notes"
+        refused.push(operation)
+      } else if read_file(name) != "my notes" {
+        lost.push(operation)
+      }
+    }
+
+    // No look can come during the save's last three steps: its last write, its sync and its rename.
+    expect lost == [refused.size + 1, refused.size + 2, refused.size + 3]
+  })
+}
+
 test "a missing file is reported" with scenarios {
   with_table(() => {
     expect run_command(each("build x table", "check five x"))
