@@ -32,5 +32,6 @@
 - The checks catch accidents. They don't stop someone who forges a table on purpose.
 - Besides its marks, a table keeps the number of positions at each distance and up to 100 examples of
   each, so that even the hardest sheets come at once. That's why a sheet has at most 100 puzzles.
-- `build` replaces only an empty file or one that begins like a table. A table whose first bytes are
+- `build` replaces only an empty file or one that begins like a table. It looks before the search,
+  and again just before the new table is synced and takes the name. A table whose first bytes are
   damaged has to be deleted by hand.

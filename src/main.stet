@@ -67,6 +67,10 @@ fn may_replace(path: Path) -> Bool {
   existing.kind is :file and (existing.size == 0 or table_file.has_signature(io.open(path)))
 }
 
+fn refuse_overwrite(table: cli.File) {
+  if not may_replace(table.path()) { fail WouldOverwrite { name: table.text() } }
+}
+
 fn build(board: Board, table: cli.File) -> Text {
   claim before table_file.write(written_for, survey, _) {
     written_for == board and search.has_true_marks(board, survey.marks)
@@ -77,9 +81,13 @@ fn build(board: Board, table: cli.File) -> Text {
     after table_file.write returned _ { may_replace returned true }
   }
 
-  if not may_replace(table.path()) { fail WouldOverwrite { name: table.text() } }
+  refuse_overwrite(table)
   survey = search.explore(board)
-  io.save_with(table.path(), add => { _ = table_file.write(board, survey, add) })
+  io.save_with(table.path(), add => {
+    _ = table_file.write(board, survey, add)
+    refuse_overwrite(table)
+  })
+
   report.summary(board, survey.levels)
 }
 
