@@ -285,6 +285,24 @@ test "a file that's saved during a build is kept, but for the last instant" with
   })
 }
 
+// `five`, as other editors save it.
+fn expect_same_board(contents: [u8]) {
+  with_table(() => {
+    write_file("saved", contents)
+    expect run_command("solve saved table 1.2/453") == run_command("solve five table 1.2/453")
+  })
+}
+
+test "a board's lines may end with a carriage return alone" with scenarios {
+  expect_same_board("1 2 3\r4 5 .\r")
+}
+
+test "a board may have no-break spaces" with scenarios { expect_same_board("1\u{a0}2 3\n4 5 .\n") }
+
+test "a board's comment may be in Windows-1252" with scenarios {
+  expect_same_board(concat(["// Ren", [u8(0xe9)], "'s board\n", five]))
+}
+
 test "a missing file is reported" with scenarios {
   with_table(() => {
     expect run_command(each("build x table", "check five x"))
