@@ -303,6 +303,51 @@ test "a board's comment may be in Windows-1252" with scenarios {
   expect_same_board(concat(["// Ren", [u8(0xe9)], "'s board\n", five]))
 }
 
+const spaces: List<Text> = [" ", "  ", "\t", "\u{a0}", "\u{2009}", "\u{202f}", "\u{3000}"]
+
+const line_ends: List<Text> = [
+  "\n",
+  "\r\n",
+  "\r",
+  "\n\n",
+  "\u{b}",
+  "\u{c}",
+  "\u{85}",
+  "\u{2028}",
+  "\u{2029}",
+]
+
+// Writes a position with any spaces and line ends, and with `comment` after some of its rows.
+fn retyped(position: Str, comment: [u8], edit rng: random.Rng) -> List<u8> {
+  var typed = List<u8>()
+  for line in spelled(position).lines() {
+    for word in line.words() { typed.extend(word + spaces[rng.below(spaces.size)]) }
+    if rng.below(2) == 0 { typed.extend(comment) }
+    typed.extend(line_ends[rng.below(line_ends.size)])
+  }
+
+  typed
+}
+
+test "spaces, line ends and comments change no board or position" (seed: Int, words: List<u8>)
+    with scenarios {
+  set_time_limit(120s)
+  goal = model.drawn_goal(seed, limit: 1000)
+  var rng = random.new(seed)
+
+  // A comment may have any bytes but a zero and those that can begin a line end.
+  comment = concat(["//", words.filter(byte => byte is not 0 | 0x0a..=0x0d | 0xc2 | 0xe2)])
+  with_table_for(goal, () => {
+    write_file("retyped", retyped(goal, comment, edit rng))
+    expect run_command("build retyped again").exit_code == 0
+    expect read_file_bytes("again") == read_file_bytes("table")
+
+    position = model.shuffled(goal, edit rng)
+    typed = retyped(position, "", edit rng).utf8_lossy()
+    expect run_command("solve board table '{typed}'") == advice("solve", position)
+  })
+}
+
 test "a missing file is reported" with scenarios {
   with_table(() => {
     expect run_command(each("build x table", "check five x"))
