@@ -24,6 +24,9 @@
   sheet has them all, and says so.
 - Spacing and comments in a board's file don't matter. Any other change, even to a label or its
   case, makes another board, which needs its own table. Labels are ASCII.
+- Any of Unicode's spaces separates squares, and any of its line ends, even a form feed, ends a row.
+  A board's file is UTF-8, but its comments may be in an encoding such as Windows-1252. A file with a
+  zero byte, as UTF-16 has, is refused.
 - A tile that has look-alikes is named with its row and column, counted from 1 at the top left,
   including walls.
 - A hint reads the pages along a whole solution, and a sheet those that it comes across. Damage to

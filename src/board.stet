@@ -1,5 +1,6 @@
 // A board is written as a picture of its goal, with # for a wall, . for a gap and a label for each
 // tile. Tiles that have the same label look alike.
+import unicode
 import ./counting { has_more_arrangements }
 import ./numbering { Kind, Numbering, Position, max_arrangements, max_kinds, max_squares }
 
@@ -22,6 +23,7 @@ pub type Board {
   claim @numbering.covers(@goal) and @spots.size == @goal.size
 
 pub type BadBoard =
+  | not_text
   | uneven_row(line: Int, found: Int, expected: Int)
   | bad_label(line: Int, word: Text)
   | no_tile
@@ -32,6 +34,7 @@ pub type BadBoard =
 pub BadBoard is Shown {
   fn text(self) -> Text {
     match self {
+      :not_text => "the board's file isn't plain text. Save it as UTF-8"
       :uneven_row(line, found, expected) =>
         "line {line} has {found.with_noun("square", "squares")}, but the first row has {expected}"
       :bad_label(line, word) =>
@@ -49,11 +52,29 @@ pub BadBoard is Shown {
 
 fn is_label(word: Str) -> Bool { word.bytes.all(byte => byte.is_letter() or byte.is_digit()) }
 
+// Unicode's line ends, apart from LF. Any that wasn't here would pass for a space, and join two
+// rows.
+const other_line_ends: List<Text> = [
+  "\r\n",
+  "\r",
+  "\u{b}",
+  "\u{c}",
+  "\u{85}",
+  "\u{2028}",
+  "\u{2029}",
+]
+
+fn with_line_feeds(text: Str) -> Text {
+  var plain = "{text}"
+  for line_end in other_line_ends { plain = plain.replace(line_end, "\n") }
+  plain
+}
+
 // Splits the picture into rows of equal length, leaving out blank lines and comments.
 fn picture_rows(text: Str) -> List<List<Str>> {
   var rows = List<List<Str>>()
   for index, line in text.trim_prefix("\u{feff}").lines() {
-    row = line.cut_text("//").0.words().list()
+    row = unicode.words(line.cut_text("//").0)
     if row.is_empty() { continue }
     for word in row {
       if word != wall_label and word != gap_label and not is_label(word) {
@@ -71,8 +92,15 @@ fn picture_rows(text: Str) -> List<List<Str>> {
   rows
 }
 
+// Labels are ASCII, so a byte that isn't UTF-8 is either in a comment or refused as a label.
+pub fn Board.from_file(contents: [u8]) -> Board {
+  if contents.has(0) { fail BadBoard.not_text }  // It may be a table, a document or UTF-16.
+  Board.parse(contents.utf8_lossy())
+}
+
 pub fn Board.parse(text: Str) -> Board {
-  rows = picture_rows(text)
+  plain = with_line_feeds(text)
+  rows = picture_rows(plain)
   var spots = List<Spot>(), pieces = List<Text>()
   for row, words in rows {
     for column, word in words {
@@ -173,7 +201,7 @@ fn Board.split_row(self, row: Str) -> List<Text> {
   if @labels.all(label => label.size == 1) {
     row.char_list().filter(char => not char.is_space()).map(char => "{char}")
   } else {
-    row.words().map(word => "{word}")
+    unicode.words(row).map(word => "{word}")
   }
 }
 
@@ -181,7 +209,8 @@ fn Board.split_row(self, row: Str) -> List<Text> {
 pub fn Board.parse_position(self, text: Str) -> Position {
   claim if succeeds { @numbering.covers(result) }
 
-  rows = text.replace("\n", "/").split('/').map(row => @split_row(row)).filter(row => row.size > 0)
+  slashed = with_line_feeds(text).replace("\n", "/")
+  rows = slashed.split('/').map(row => @split_row(row)).filter(row => row.size > 0)
   if rows.size != @height or rows.any(row => row.size != @width) {
     fail BadPosition.wrong_shape(@height, @width)
   }

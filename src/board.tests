@@ -21,7 +21,9 @@ test "a bad board is refused with its reason" {
   expect Board.parse(". #") fails :no_tile
   expect Board.parse("A B") fails :no_gap
   expect Board.parse("A B\n\n.") fails :uneven_row(3, 1, 2)
-  expect Board.parse("12\n3.") fails :bad_label(2, "3.")
+  expect Board.parse("12{each("\n", "\r\n", "\r")}3.") fails :bad_label(2, "3.")
+  expect Board.from_file([0xe9, ' ', '.']) fails :bad_label(1, "\u{fffd}")
+  expect Board.from_file([0xff, 0xfe, 'A', 0, ' ', 0, '.', 0]) fails :not_text
   expect Board.parse("A B C D E F G H I J K L .") fails :too_many_arrangements
   expect Board.parse("A B C D E F G H I J K K .") fails :too_many_arrangements
   expect Board.parse("A" + " .".repeat(64)) fails :too_many_squares

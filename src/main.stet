@@ -55,7 +55,7 @@ type WouldOverwrite { name: Text }
 type Unsolvable {}
 type NoPuzzles { hardest: Int }
 
-fn read_board(file: cli.File) -> Board { Board.parse(io.read_text(file.path())) }
+fn read_board(file: cli.File) -> Board { Board.from_file(io.read(file.path())) }
 
 fn open_table(board: cli.File, table: cli.File) -> Table {
   Table.open(table.path(), read_board(board))

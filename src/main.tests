@@ -348,6 +348,13 @@ test "spaces, line ends and comments change no board or position" (seed: Int, wo
   })
 }
 
+test "a table that's given in place of the board is refused" with scenarios {
+  with_table(() => {
+    expect run_command(each("build table five", "check table five"))
+      == refuses(2, "the board's file isn't plain text. Save it as UTF-8")
+  })
+}
+
 test "a missing file is reported" with scenarios {
   with_table(() => {
     expect run_command(each("build x table", "check five x"))
