@@ -1,17 +1,24 @@
 #!/bin/sh
-# Runs the built program, $PROGRAM, on a board that has a large table and thousands of distances,
-# but only two positions at each: a ring of 64 squares with one gap.
+# Runs the built program, $PROGRAM, on boards that have large tables and thousands of distances, but
+# few positions at each: rings of 64 squares. A build's time should follow the positions it finds.
 set -eu
 
-awk 'BEGIN {
-  print ". B C D D A A A A A A A A A A A A"
-  for (row = 2; row < 17; row++) print "A # # # # # # # # # # # # # # # A"
-  print "A A A A A A A A A A A A A A A A A"
-}' > board
-
-# This needs about a second of processor time. Reading the whole table for each distance needs 60.
+# Each build needs a second or two of processor time. A pass over the whole table for each distance
+# takes up to 60.
 ulimit -t 15
 
-# The gap has 64 squares and the tiles have 63 turns, and the hardest is halfway round them all.
-"$PROGRAM" build board table > out
-echo '4,032 of 457,470,720 arrangements can be solved. The hardest takes 2,016 moves.' | diff - out
+# The tiles keep their order round a ring. So n gaps can be on any n of the 64 squares, and the
+# 64 - n tiles can be turned in as many ways.
+expect_ring() {
+  awk -v start="$1" 'BEGIN {
+    print start, "A A A A A A A A A A A A"
+    for (row = 2; row < 17; row++) print "A # # # # # # # # # # # # # # # A"
+    print "A A A A A A A A A A A A A A A A A"
+  }' > board
+  "$PROGRAM" build board table > out
+  grep -qF -- "$2" out || { echo "expected '$2', but got: $(cat out)"; exit 1; }
+}
+
+expect_ring '. B C D D' '4,032 of 457,470,720 arrangements can be solved. The hardest takes 2,016 moves.'
+expect_ring '. . B C D' '124,992 of 457,470,720 arrangements can be solved.'
+expect_ring '. . . B C' '2,541,504 of 152,490,240 arrangements can be solved.'
