@@ -1,7 +1,7 @@
 // A breadth-first search outward from the goal. Every move can be undone, so a position's distance
 // from the goal is also the fewest moves that solve it.
 import parallel
-import ./bit_set { Bits, add_member, has_member, with_bit }
+import ./bit_set { BitSet, Bits, has_member, with_bit }
 import ./board { Board, gap }
 import ./distances { all_take_fewer, is_true_mark, is_within, takes }
 import ./marks { all_unreachable, mark_at, mark_for, packed_mark, set_mark, unreachable }
@@ -29,9 +29,6 @@ pub data Level {
 
 pub const examples_per_level = 100
 
-// A set of places, with a bit for each.
-type Frontier = List<u64>
-
 // The cores take this many strips of the frontier at a time. Their finds are marked before the next
 // batch begins, which keeps the lists of finds short.
 const strips_per_batch = 64
@@ -53,8 +50,7 @@ pub fn explore(board: Board, words_per_strip: Size = 512) -> Survey {
 
   links = Links.of(board)
   var packed = all_unreachable(board.numbering.size()), levels = List<Level>()
-  var frontier: Frontier = List.filled(board.numbering.size().ceil_div(64), u64(0))
-  var next: Frontier = List.filled(frontier.size, u64(0))
+  var frontier = BitSet.new(board.numbering.size()), next = BitSet.new(board.numbering.size())
   visit(edit packed, edit frontier, board.numbering.place_of(board.goal), 0)
   prove every place: Int {
     is_at(board, place, 0) == (place == board.numbering.place(board.goal))
@@ -63,12 +59,13 @@ pub fn explore(board: Board, words_per_strip: Size = 512) -> Survey {
   var count = 1
   while count > 0 {
     // Each place up to this distance has its mark, and the frontier is those at just this distance.
-    invariant is_marked_to(board, packed, levels.size) and is_level(board, frontier, levels.size)
+    invariant is_marked_to(board, packed, levels.size)
+      and is_level(board, frontier.words, levels.size)
 
     levels.push(Level { count, examples: spread_examples(frontier, count) })
     count = advance(board, links, edit packed, frontier, edit next, levels.size, words_per_strip)
     swap(edit frontier, edit next)
-    next.fill(0)
+    next.clear()
   }
 
   proof search_is_complete(board, packed, levels.size)
@@ -81,23 +78,24 @@ fn advance(
   board: Board,
   links: Links,
   edit packed: [u8],
-  frontier: [u64],
-  edit next: [u64],
+  frontier: BitSet,
+  edit next: BitSet,
   distance: Size,
   words_per_strip: Size,
 ) -> Size {
   proved require links.fits(board), distance > 0, words_per_strip > 0
-  proved require is_marked_to(board, packed, distance - 1), is_level(board, frontier, distance - 1)
-  proved require every place: Int { not has_member(next, place) }
-  claim is_marked_to(board, packed, distance) and is_level(board, next, distance)
-  claim every place: Int { result > 0 or not has_member(next, place) }
+  proved require is_marked_to(board, packed, distance - 1),
+    is_level(board, frontier.words, distance - 1)
+  proved require every place: Int { not has_member(next.words, place) }
+  claim is_marked_to(board, packed, distance) and is_level(board, next.words, distance)
+  claim every place: Int { result > 0 or not has_member(next.words, place) }
 
-  var count: Size = 0, start: Size = 0
-  while start < frontier.size {
+  var count: Size = 0, start = frontier.next_word(0, frontier.words.size)
+  while start < frontier.words.size {
     // Every neighbor of the earlier batches' places has been marked.
-    invariant covers_neighbors(board, packed, frontier, 0, 64 * start, [])
+    invariant covers_neighbors(board, packed, frontier.words, 0, 64 * start, [])
 
-    end = min(start + strips_per_batch * words_per_strip, frontier.size)
+    end = min(start + strips_per_batch * words_per_strip, frontier.words.size)
     finds = parallel.filled_by((end - start).ceil_div(words_per_strip), strip => {
       first_word = start + strip * words_per_strip
       unmarked_neighbors(
@@ -114,7 +112,7 @@ fn advance(
       invariant covers_neighbors(
         board,
         packed,
-        frontier,
+        frontier.words,
         0,
         64 * min(start + strip * words_per_strip, end),
         [],
@@ -123,35 +121,35 @@ fn advance(
         covers_neighbors(
           board,
           packed,
-          frontier,
+          frontier.words,
           64 * (start + later * words_per_strip),
           64 * min(start + later * words_per_strip + words_per_strip, end),
           finds[later],
         )
       }
 
-      spec (packed_before, next_before) = (packed, next)
+      spec (packed_before, next_before) = (packed, next.words)
       count += visit_unmarked(edit packed, edit next, found, distance)
       proof finds_are_at_distance(
-        board, frontier, found, packed_before, next_before, packed, next, distance,
+        board, frontier.words, found, packed_before, next_before, packed, next.words, distance,
       )
     }
 
-    start = end
+    start = frontier.next_word(end, frontier.words.size)
   }
 
-  proof level_is_complete(board, packed, frontier, next, distance)
+  proof level_is_complete(board, packed, frontier.words, next.words, distance)
   count
 }
 
 // Returns how many of the places were unmarked.
-fn visit_unmarked(edit packed: [u8], edit next: [u64], found: [u32], distance: Size) -> Size {
-  claim has_visited(found, distance, old packed, old next, packed, next)
-  claim result > 0 or next == old next
+fn visit_unmarked(edit packed: [u8], edit next: BitSet, found: [u32], distance: Size) -> Size {
+  claim has_visited(found, distance, old packed, old next.words, packed, next.words)
+  claim result > 0 or next.words == old next.words
 
   var count: Size = 0
   for done, place in found {
-    invariant has_visited(found[..done], distance, old packed, old next, packed, next)
+    invariant has_visited(found[..done], distance, old packed, old next.words, packed, next.words)
 
     if mark_at(packed, place) != unreachable { continue }
     visit(edit packed, edit next, place, distance)
@@ -161,20 +159,23 @@ fn visit_unmarked(edit packed: [u8], edit next: [u64], found: [u32], distance: S
   count
 }
 
-fn visit(edit packed: [u8], edit frontier: [u64], place: Size, distance: Size) {
+fn visit(edit packed: [u8], edit frontier: BitSet, place: Size, distance: Size) {
   set_mark(edit packed, place, mark_for(distance))
-  add_member(edit frontier, place)
+  frontier.add(place)
 }
 
 // Picks evenly spaced places from a frontier that has `count` of them.
-fn spread_examples(frontier: [u64], count: Size) -> List<Size> {
+fn spread_examples(frontier: BitSet, count: Size) -> List<Size> {
   wanted = min(count, examples_per_level)
   var examples = List<Size>(), passed = 0
-  for index, word in frontier {
-    for bit in Bits { left: word } {
-      if passed * wanted >= examples.size * count { examples.push(index * 64 + bit) }
+  var word = frontier.next_word(0, frontier.words.size)
+  while word < frontier.words.size {
+    for bit in Bits { left: frontier.words[word] } {
+      if passed * wanted >= examples.size * count { examples.push(64 * word + bit) }
       passed += 1
     }
+
+    word = frontier.next_word(word + 1, frontier.words.size)
   }
 
   examples
@@ -186,43 +187,37 @@ fn unmarked_neighbors(
   board: Board,
   links: Links,
   packed: [u8],
-  frontier: [u64],
+  frontier: BitSet,
   first_word: Size,
   end_word: Size,
 ) -> List<u32> {
   proved require links.fits(board)
-  claim are_neighbors(board, frontier, result)
-  claim covers_neighbors(board, packed, frontier, 64 * first_word, 64 * end_word, result)
+  claim are_neighbors(board, frontier.words, result)
+  claim covers_neighbors(board, packed, frontier.words, 64 * first_word, 64 * end_word, result)
 
   var found = List<u32>(), cursor = board.numbering.cursor()
-  for index, members in frontier[first_word..end_word] {
-    invariant covers_neighbors(
-      board,
-      packed,
-      frontier,
-      64 * first_word,
-      64 * (first_word + index),
-      found,
-    )
+  var word = frontier.next_word(first_word, end_word)
+  while word < end_word {
+    invariant covers_neighbors(board, packed, frontier.words, 64 * first_word, 64 * word, found)
 
-    if members == 0 { continue }
-    word = first_word + index
-    for bit in Bits { left: members } {
+    for bit in Bits { left: frontier.words[word] } {
       // All that has been found is a move away from the frontier.
-      invariant cursor.fits(board.numbering) and are_neighbors(board, frontier, found)
+      invariant cursor.fits(board.numbering) and are_neighbors(board, frontier.words, found)
       invariant every at in 0..64 {
-        if has_bit(_rest.left, at) { has_bit(frontier[word], at) }
+        if has_bit(_rest.left, at) { has_bit(frontier.words[word], at) }
       }
 
       invariant every from in 64 * word..64 * word + 64 {
         has_bit(_rest.left, from - 64 * word)
-          or not has_member(frontier, from)
+          or not has_member(frontier.words, from)
           or has_neighbors_of(board, packed, from, found)
       }
 
       cursor.seek(board.numbering, 64 * word + bit)
       add_neighbors(edit found, board, links, packed, cursor)
     }
+
+    word = frontier.next_word(word + 1, end_word)
   }
 
   found
