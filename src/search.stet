@@ -198,6 +198,7 @@ fn unmarked_neighbors(
   var found = List<u32>(), cursor = board.numbering.cursor()
   var word = frontier.next_word(first_word, end_word)
   while word < end_word {
+    // The earlier words' neighbors have all been found. Those that were skipped have none.
     invariant covers_neighbors(board, packed, frontier.words, 64 * first_word, 64 * word, found)
 
     for bit in Bits { left: frontier.words[word] } {
