@@ -7,6 +7,14 @@
   with eleven different tiles, and keeps a table to about 125 MB.
 - **How small is a small board?** Here, at most 64 squares that aren't walls.
 - **What is a puzzle's difficulty?** Here, the fewest moves that solve it.
+- **Could someone forge a table on purpose?** Here, nobody is expected to. A table that's edited and
+  given new checksums passes `check`. It can then call a solvable position impossible, or crash `sheet`.
+- **Must the hardest sheets differ from week to week?** Here, not always. Near a board's greatest
+  distances they draw on the same 100 examples. On the 3 by 4 puzzle, six sheets of 100 puzzles with
+  `--moves 50` had just 100 different ones, of 5,390.
+- **Should `build` show the goal as it read it?** Here, it prints only counts. So on a board three
+  squares wide, a title such as `# Five puzzle` is silently a row of a wall and two tiles, and two
+  pictures in one file are one tall board.
 
 ## Rules that must always hold
 1. Every arrangement has exactly one place in the table, and every place has one arrangement.
@@ -15,7 +23,7 @@
 4. A position is called impossible only if no moves lead from it to the goal.
 5. A table made for another board, or a damaged page, never supplies an answer.
 6. A puzzle on a sheet takes exactly as many moves as the sheet says, and is on it only once.
-7. A build that fails or is cut off never leaves half a table.
+7. A build that fails or is cut off never leaves half a table under the table's name.
 
 ## Other rules
 - The grades are the four quarters of the way from the goal to the board's hardest position. A board
@@ -35,6 +43,8 @@
 - The checks catch accidents. They don't stop someone who forges a table on purpose.
 - Besides its marks, a table keeps the number of positions at each distance and up to 100 examples of
   each, so that even the hardest sheets come at once. That's why a sheet has at most 100 puzzles.
-- `build` replaces only an empty file or one that begins like a table. It looks before the search,
-  and again just before the new table is synced and takes the name. A table whose first bytes are
-  damaged has to be deleted by hand.
+- `build` replaces only an empty file or one whose first line is `slide table 1`, as a table's is,
+  whichever board it's for. It looks before the search, and again just before the new table is synced
+  and takes the name. A table whose first bytes are damaged has to be deleted by hand.
+- A build that's killed while it writes can leave a hidden, unfinished file beside the table. The next
+  build of that table removes it.

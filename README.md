@@ -17,8 +17,8 @@ Draw the goal in a text file, with spaces between the squares. This is boards/ya
 look alike. `//` begins a comment. A move slides one tile one square into a gap.
 
 A board may have up to 64 squares besides its walls, and up to 500,000,000 arrangements. The largest
-took 10 to 45 seconds and about 260 MB of memory to build on four cores, and their tables are about
-125 MB.
+took up to a minute and a half and about 260 MB of memory to build on four cores, and their tables are
+about 125 MB.
 
 ## Use it
 
@@ -90,4 +90,5 @@ Only tested:
 - That a command which needs a damaged page, or is given another board's table or one of the wrong
   size, prints nothing and exits with 3. Each page of a table is damaged in turn.
 - That a build which is killed, loses power or meets a failing disk leaves the old table or the new.
+- That a build doesn't replace a file that isn't a table, even one that's saved while it searches.
 - That a table's bytes are the same as in the first version, for one sample board.
