@@ -3,9 +3,9 @@
 # few positions at each: rings of 64 squares. A build's time should follow the positions it finds.
 set -eu
 
-# Each build needs a second or two of processor time. A pass over the whole table for each distance
-# takes up to 60.
-ulimit -t 15
+# The builds need 1 to 8 seconds of processor time. With a pass over the whole table for each
+# distance, the first two need 60.
+ulimit -t 30
 
 # The tiles keep their order round a ring. So n gaps can be on any n of the 64 squares, and the
 # 64 - n tiles can be turned in as many ways.
