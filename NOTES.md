@@ -1,20 +1,7 @@
 # Notes
 
 ## Open questions
-- **Can a tile cover several squares, as in Klotski?** The spec doesn't say. Here a tile covers one
-  square, and a move slides one tile one square into a gap. A board may have several gaps.
-- **How many arrangements are too many?** Here, more than 500,000,000. That admits the 3 by 4 puzzle
-  with eleven different tiles, and keeps a table to about 125 MB.
-- **How small is a small board?** Here, at most 64 squares that aren't walls.
-- **What is a puzzle's difficulty?** Here, the fewest moves that solve it.
-- **Could someone forge a table on purpose?** Here, nobody is expected to. A table that's edited and
-  given new checksums passes `check`. It can then call a solvable position impossible, or crash `sheet`.
-- **Must the hardest sheets differ from week to week?** Here, not always. Near a board's greatest
-  distances they draw on the same 100 examples. On the 3 by 4 puzzle, six sheets of 100 puzzles with
-  `--moves 50` had just 100 different ones, of 5,390.
-- **Should `build` show the goal as it read it?** Here, it prints only counts. So on a board three
-  squares wide, a title such as `# Five puzzle` is silently a row of a wall and two tiles, and two
-  pictures in one file are one tall board.
+None.
 
 ## Rules that must always hold
 1. Every arrangement has exactly one place in the table, and every place has one arrangement.
@@ -26,10 +13,14 @@
 7. A build that fails or is cut off never leaves half a table under the table's name.
 
 ## Other rules
+- A tile covers one square, for now. A board may have several gaps.
+- A board has at most 500,000,000 arrangements, and at most 64 squares that aren't walls.
+- A puzzle's difficulty is the fewest moves that solve it.
 - The grades are the four quarters of the way from the goal to the board's hardest position. A board
   whose hardest takes under four moves lacks some grades.
 - A sheet never has the goal as a puzzle. If the board has fewer puzzles than were asked for, the
   sheet has them all, and says so.
+- A sheet is 72 columns wide, but a very wide board is printed past them.
 - Spacing and comments in a board's file don't matter. Any other change, even to a label or its
   case, makes another board, which needs its own table. Labels are ASCII.
 - Any of Unicode's spaces separates squares, and any of its line ends, even a form feed, ends a row.
@@ -40,9 +31,10 @@
 - A hint reads the pages along a whole solution, and a sheet those that it comes across. Damage to
   one of those stops the command with nothing printed. Damage elsewhere doesn't, unless it's in the
   header or changes the file's size.
-- The checks catch accidents. They don't stop someone who forges a table on purpose.
+- The checks catch accidents. A table that's forged on purpose needs no defence.
 - Besides its marks, a table keeps the number of positions at each distance and up to 100 examples of
   each, so that even the hardest sheets come at once. That's why a sheet has at most 100 puzzles.
+- `build` may replace another board's table, without asking.
 - `build` replaces only an empty file or one whose first line is `slide table 1`, as a table's is,
   whichever board it's for. It looks before the search, and again just before the new table is synced
   and takes the name. A table whose first bytes are damaged has to be deleted by hand.
