@@ -30,3 +30,32 @@ for left in $(seq 52 -1 1); do
 done
 "$PROGRAM" hint board table "$position" > out
 expect_text 'That solves it.'
+
+# Prints a sheet's puzzles, one to a line, given its seconds of processor time and its options.
+puzzles() {
+  (ulimit -t "$1"; shift; "$PROGRAM" sheet board table "$@") > out
+  grep '^|' out | tail -n +4 | awk -F '|' '
+    { for (at = 2; at < NF; at += 2) rows[at] = rows[at] $at }
+    NR % 3 == 0 { for (at = 2; at < NF; at += 2) { print rows[at]; rows[at] = "" } }'
+}
+
+expect_different() {
+  found=$(sort -u list | wc -l)
+  test "$found" -ge "$1" || { echo "expected $1 different puzzles, but got $found"; exit 1; }
+}
+
+# A year of weekly sheets seldom repeats a puzzle.
+expect_year() {
+  for seed in $(seq 0 51); do puzzles 2 --moves "$1" --seed "$seed"; done > list
+  expect_different "$2"
+}
+
+expect_year 42 390
+expect_year 46 390
+expect_year 50 300
+
+# The largest sheets are full, and don't take long.
+for difficulty in '' '--grade expert' '--moves 7' '--moves 36' '--moves 51'; do
+  puzzles 10 $difficulty --count 100 --seed 1 > list
+  expect_different 100
+done
