@@ -50,6 +50,49 @@ test "a mixed sheet has every grade, and its seed decides it" {
   expect choose(edit table, :mixed, 4, 2) != puzzles
 }
 
+// A year of weekly sheets has at least three quarters as many different puzzles as it would if
+// each sheet were drawn from a hat that held every position of the distance.
+fn expect_varied_year(edit table: Table, distance: Int) {
+  (weeks, count) = (52, 8)
+  var seen = Set<Position>()
+  for seed in 0..weeks {
+    for puzzle in choose(edit table, :moves(distance), count, seed) { seen.add(puzzle.position) }
+  }
+
+  available = F64(table.levels[distance].count)
+  from_hat = available * (1.0 - (1.0 - F64(count) / available).powi(weeks))
+  expect F64(seen.size) >= 0.75 * from_hat
+}
+
+// Tries the middle and the last of the distances that have more positions than a sheet can.
+fn expect_varied_sheets(goal: Str) {
+  var table = table_for(goal)
+  crowded = List
+    .filled_by(table.levels.size, distance => distance)
+    .filter(distance => table.levels[distance].count > 100)
+  last = crowded.last() else return
+  expect_varied_year(edit table, crowded[crowded.size / 2])
+  expect_varied_year(edit table, last)
+}
+
+test "different seeds draw widely on a distance's positions" {
+  set_time_limit(120s)
+  expect_varied_sheets(model.drawn_goal(each(0..20), limit: 50_000))
+}
+
+test "they do on boards that are hard to get about, too" {
+  set_time_limit(120s)
+  expect_varied_sheets(
+    each(
+      "123/456/78.",                                // The hardest positions are far apart.
+      "BCD########/EAAAAAAAAA./AAA########",        // The gap begins at the end of a blind alley.
+      ".BCDAA/AA###A/A####A/AAAAAA",                // A ring has one place to pass.
+      "BC###AD/AAA.AAE/AA###AA",                    // A corridor joins two rooms.
+      "AA#AAA/AAAA##/#AAA.A/A#AKAA/AAAA#A/#AA.A#",  // K needs both gaps to leave its room.
+    )
+  )
+}
+
 test "a header whose example is too easy, or can't be solved, gives no sheet" {
   board = Board.parse("A B .")
   var survey = search.explore(board)
