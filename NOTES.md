@@ -9,7 +9,8 @@ None.
 3. Each hint is a legal move that leads exactly one move closer to the goal.
 4. A position is called impossible only if no moves lead from it to the goal.
 5. A table made for another board, or a damaged page, never supplies an answer.
-6. A puzzle on a sheet takes exactly as many moves as the sheet says, and is on it only once.
+6. A puzzle on a sheet takes exactly as many moves as the sheet says, is on it only once, and never
+   comes from a damaged page.
 7. A build that fails or is cut off never leaves half a table under the table's name.
 
 ## Other rules
@@ -20,6 +21,10 @@ None.
   whose hardest takes under four moves lacks some grades.
 - A sheet never has the goal as a puzzle. If the board has fewer puzzles than were asked for, the
   sheet has them all, and says so.
+- Different seeds draw widely on a distance's positions, but a sheet doesn't know of earlier ones, so
+  a puzzle can come again by chance. The same table, options and seed give the same sheet.
+- On the 3 by 4 puzzle, 52 sheets of eight have at least 390 different puzzles at 42 moves or at 46,
+  and 300 at 50. A sheet of eight takes under two seconds there, and one of 100 under ten.
 - A sheet is 72 columns wide, but a very wide board is printed past them.
 - Spacing and comments in a board's file don't matter. Any other change, even to a label or its
   case, makes another board, which needs its own table. Labels are ASCII.
@@ -28,12 +33,12 @@ None.
   zero byte, as UTF-16 has, is refused.
 - A tile that has look-alikes is named with its row and column, counted from 1 at the top left,
   including walls.
-- A hint reads the pages along a whole solution, and a sheet those that it comes across. Damage to
-  one of those stops the command with nothing printed. Damage elsewhere doesn't, unless it's in the
-  header or changes the file's size.
+- A hint reads the pages along a whole solution, and a sheet those that it comes across, which can be
+  anywhere even for easy puzzles. Damage to one of those stops the command with nothing printed.
+  Damage elsewhere doesn't, unless it's in the header or changes the file's size.
 - The checks catch accidents. A table that's forged on purpose needs no defence.
 - Besides its marks, a table keeps the number of positions at each distance and up to 100 examples of
-  each, so that even the hardest sheets come at once. That's why a sheet has at most 100 puzzles.
+  each, from which a sheet sets out to find others. That's why a sheet has at most 100 puzzles.
 - `build` may replace another board's table, without asking.
 - `build` replaces only an empty file or one whose first line is `slide table 1`, as a table's is,
   whichever board it's for. It looks before the search, and again just before the new table is synced

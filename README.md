@@ -87,6 +87,8 @@ Only tested:
   position's moves, from which the grades are measured, and that a sheet is as full as it can be. The
   counts match the model's, the 3 by 3 and 3 by 4 puzzles' published figures, and a formula for a
   corridor of 64 squares.
+- That sheets vary. A year of them has at least three quarters as many different puzzles as a draw
+  from a hat would give, on generated boards, on awkward ones and on the 3 by 4 puzzle.
 - That a command which needs a damaged page, or is given another board's table or one of the wrong
   size, prints nothing and exits with 3. Each page of a table is damaged in turn.
 - That a build which is killed, loses power or meets a failing disk leaves the old table or the new.

@@ -106,10 +106,12 @@ fn plan_distances(levels: [Level], difficulty: Difficulty, count: PuzzleCount) -
   planned.sorted()
 }
 
-const walks_per_puzzle = 20
+// How far to wander for each puzzle. It takes longer to get about on a board with more distances.
+fn steps_per_puzzle(levels: [Level]) -> Size { 10_000 + 50 * levels.size }
 
-// A random walk can end at any position, but at the greatest distances it nearly always gets stuck
-// first. The level's examples are there for that.
+// A mark doesn't tell a position's distance, so this begins at one of the level's examples. Unless
+// those are the whole level, it wanders off, and draws on all that it came to. Taking the last
+// would favor the few positions that lead off to other parts of the game.
 fn fresh_position(edit table: Table, distance: Size, taken: [Puzzle], edit rng: Rng) -> Position {
   claim table.follows(old table)
   claim if succeeds { table.board.numbering.covers(result) }
@@ -117,16 +119,14 @@ fn fresh_position(edit table: Table, distance: Size, taken: [Puzzle], edit rng: 
     every puzzle in taken { puzzle.position != result }
   }
 
-  for _ in 0..walks_per_puzzle {
-    invariant table.follows(old table)
-
-    position = solver.walk_outward(edit table, distance, edit rng) else continue
-    if is_fresh(position, taken) { return position }
-  }
-
-  examples = table.levels[distance].examples.map(place => table.board.numbering.position_at(place))
-  rng.choice(examples.filter(position => is_fresh(position, taken)))
+  level = table.levels[distance]
+  examples = level.examples.map(place => table.board.numbering.position_at(place))
+  start = rng.choice(examples.filter(position => is_fresh(position, taken)))
     else panic("the plan asks no level for more puzzles than it has examples")
+  if examples.size == level.count { return start }
+
+  visited = solver.wander(edit table, start, distance, steps_per_puzzle(table.levels), edit rng)
+  rng.choice(visited.filter(position => is_fresh(position, taken))) else panic("the start is fresh")
 }
 
 fn is_fresh(position: Position, taken: [Puzzle]) -> Bool {

@@ -42,6 +42,16 @@ test "a sheet can have every position of a level, even the hardest" {
   expect_fair_sheet("123/45.", :moves(each(1, 14, 20, 21, 22)), 100, 1)
 }
 
+test "a sheet can have most of a level that's larger than its examples" {
+  expect_fair_sheet("BC###AD/AAA.AAE/AA###AA", :moves(32), 100, 1)
+}
+
+test "the seed decides a sheet from a large level too" {
+  var table = table_for("1234/567.")
+  puzzles = choose(edit table, :moves(20), 8, 1)
+  expect choose(edit table, :moves(20), 8, 1) == puzzles
+}
+
 test "a mixed sheet has every grade, and its seed decides it" {
   var table = table_for("123/45.")
   puzzles = choose(edit table, :mixed, 4, 1)

@@ -172,17 +172,49 @@ pub fn solve(edit table: Table, start: [Kind]) -> List<Move>? {
   solution
 }
 
-// Makes random moves that each lead farther from the goal. Returns none at a dead end.
-pub fn walk_outward(edit table: Table, distance: Size, edit rng: Rng) -> Position? {
+// Tries `steps` random moves from a position at `distance`. Returns the different positions at that
+// distance that it comes to, including `start`.
+pub fn wander(
+  edit table: Table,
+  start: Position,
+  distance: Size,
+  steps: Size,
+  edit rng: Rng,
+) -> List<Position> {
+  proved require table.board.numbering.covers(start)
   claim table.follows(old table)
-  claim if succeeds and result is some(found) { table.board.numbering.covers(found) }
-
-  var position = copy table.board.goal
-  for reached in 1..=distance {
-    farther = choices_from(edit table, position).filter(choice => choice.mark == mark_for(reached))
-    choice = try rng.choice(farther)
-    position = after_move(position, choice.move)
+  claim if succeeds {
+    every found in result { table.board.numbering.covers(found) }
   }
 
-  position
+  var position = copy start, here: Int = distance, barred: Move? = none
+  var visited = Set.of([start])
+  for _ in 0..steps {
+    // Going straight back, or trying a move again, would get it nowhere in a long corridor.
+    options = legal_moves(table.board, position).filter(move => move != barred)
+    move = rng.choice(options) else barred else fail BadTable.inconsistent
+    next = after_move(position, move)
+    there = neighbor_distance(here, mark_of(edit table, next))
+
+    // Left to itself, it would stay among the commonest distances. So it's as much less likely to
+    // enter a level as that level is larger, which gives each about the same share of the steps,
+    // and each position of a level about the same chance. This is the Metropolis rule.
+    if rng.below(table.levels[there].count) >= table.levels[here].count {
+      barred = move
+      continue
+    }
+
+    (position, here, barred) = (next, there, Move { from: move.to, to: move.from })
+    if here == distance { visited.add(position) }
+  }
+
+  visited.keys()
+}
+
+// The distance of a position that has this mark, and is a move away from one at `distance`.
+fn neighbor_distance(distance: Int, mark: Mark) -> Int {
+  claim distance - 1 <= result <= distance + 1
+  claim if mark != unreachable { result.floor_mod(3) == mark }
+
+  distance - 1 + (Int(mark) - (distance - 1)).floor_mod(3)
 }
