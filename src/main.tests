@@ -9,6 +9,7 @@ import ./model
 import ./printed { follow, follow_all, moves_text, spelled }
 
 const five = "1 2 3\n4 5 .\n"
+const five_summary = "360 of 720 arrangements can be solved. The hardest takes 21 moves."
 const twins = "A A #\nB . .\n"
 
 // Runs a scene on a machine that has two boards, and a table for `five`.
@@ -55,6 +56,39 @@ test "a build replaces an old table, and check lists its distances" with scenari
           4            1
 
       """)
+  })
+}
+
+fn builds(summary: Str, goal: Str) -> CommandResult {
+  prints("{summary}\n\nThe goal, as it was read:\n\n{goal}")
+}
+
+test "a build shows a title that it took for a row" with scenarios {
+  with_table(() => {
+    write_file("board", "# Five puzzle\n{five}")
+    expect run_command("build board table") == builds(
+      "20,160 of 40,320 arrangements can be solved. The hardest takes 34 moves.",
+      "     #   Five puzzle\n     1      2      3\n     4      5      .\n",
+    )
+  })
+}
+
+test "a build shows two pictures as one board" with scenarios {
+  with_table(() => {
+    write_file("board", "A B\n# .\n\nB A\n# .\n")
+    expect run_command("build board table") == builds(
+      "30 of 90 arrangements can be solved. The hardest takes 9 moves.",
+      "A B\n# .\nB A\n# .\n",
+    )
+  })
+}
+
+test "a build shows the goal without its comments and spacing" with scenarios {
+  with_table(() => {
+    write_file("board", "// Five puzzle\n1  2  3\n\n4  5  .\n")
+    expect run_command("build board new") == builds(five_summary, five)
+    expect run_command("hint board new 123/4.5")
+      == prints("Slide 5 left. That solves it.\n\n{five}")
   })
 }
 
