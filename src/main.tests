@@ -382,6 +382,22 @@ test "spaces, line ends and comments change no board or position" (seed: Int, wo
   })
 }
 
+test "a build shows the goal that its table is for, however it was typed" (seed: Int)
+    with scenarios {
+  set_time_limit(120s)
+  goal = model.drawn_goal(seed, limit: 1000)
+  var rng = random.new(seed)
+  typed = retyped(goal, "// A . B", edit rng)
+  scenarios.run(main, autostart: false, files: [("board", typed)], () => {
+    output = run_command("build board table").stdout
+    shown = output.cut_text("\n\nThe goal, as it was read:\n\n").1 else ""
+    expect printed.position_in(shown.lines()) == goal
+
+    write_file("shown", shown)
+    expect run_command("check shown table").exit_code == 0
+  })
+}
+
 test "a table that's given in place of the board is refused" with scenarios {
   with_table(() => {
     expect run_command(each("build table five", "check table five"))
