@@ -16,6 +16,9 @@ Draw the goal in a text file, with spaces between the squares. This is boards/ya
 `#` is a wall, `.` is a gap, and a tile has a label of letters and digits. Tiles with the same label
 look alike. `//` begins a comment. A move slides one tile one square into a gap.
 
+A title needs `//` before it, and a file holds one picture. Otherwise `# Five puzzle` may be read as a
+wall and two tiles, and two pictures as one tall board. So look at the goal that `build` prints.
+
 A board may have up to 64 squares besides its walls, and up to 500,000,000 arrangements. The largest
 took up to a minute and a half and about 260 MB of memory to build on four cores, and their tables are
 about 125 MB.
@@ -24,6 +27,12 @@ about 125 MB.
 
     $ slide build boards/eight.txt eight.table
     181,440 of 362,880 arrangements can be solved. The hardest takes 31 moves.
+
+    The goal, as it was read:
+
+    1 2 3
+    4 5 6
+    7 8 .
 
     $ slide hint boards/eight.txt eight.table "1 2 3/. 4 6/7 5 8"
     Slide 4 left. That leaves 2 moves.

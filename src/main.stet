@@ -88,7 +88,7 @@ fn build(board: Board, table: cli.File) -> Text {
     refuse_overwrite(table)
   })
 
-  report.summary(board, survey.levels)
+  report.summary(board, survey.levels) + report.goal_as_read(board)
 }
 
 type Help = next_move | whole_solution

@@ -15,13 +15,16 @@ const twins = "A A #\nB . .\n"
 // Runs a scene on a machine that has two boards, and a table for `five`.
 fn with_table(scene: fn()) {
   scenarios.run(main, autostart: false, files: [("five", five), ("twins", twins)], () => {
-    expect run_command("build five table")
-      == prints("360 of 720 arrangements can be solved. The hardest takes 21 moves.\n")
+    expect run_command("build five table") == builds(five_summary, five)
     scene()
   })
 }
 
 fn prints(stdout: Str) -> CommandResult { CommandResult { stdout } }
+
+fn builds(summary: Str, goal: Str) -> CommandResult {
+  prints("{summary}\n\nThe goal, as it was read:\n\n{goal}")
+}
 
 fn refuses(exit_code: u8, message: Str) -> CommandResult {
   CommandResult { exit_code, stderr: "slide: {message}\n" }
@@ -43,7 +46,7 @@ test "a build replaces an old table, and check lists its distances" with scenari
   with_table(() => {
     write_file("row", "A A . .")
     summary = "6 of 6 arrangements can be solved. The hardest takes 4 moves."
-    expect run_command("build row table") == prints("{summary}\n")
+    expect run_command("build row table") == builds(summary, "A A . .\n")
     expect run_command("check row table") == prints("""
       All 2 pages are sound.
       {summary}
@@ -57,10 +60,6 @@ test "a build replaces an old table, and check lists its distances" with scenari
 
       """)
   })
-}
-
-fn builds(summary: Str, goal: Str) -> CommandResult {
-  prints("{summary}\n\nThe goal, as it was read:\n\n{goal}")
 }
 
 test "a build shows a title that it took for a row" with scenarios {

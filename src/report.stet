@@ -14,6 +14,13 @@ pub fn summary(board: Board, levels: [Level]) -> Text {
     + "The hardest takes {count_moves(levels.size - 1)}.\n"
 }
 
+fn drawing(board: Board, position: [Kind]) -> Text { board.picture(position).join("\n") + "\n" }
+
+// A title or a second picture can pass for rows, so the tutor has to see what was read.
+pub fn goal_as_read(board: Board) -> Text {
+  "\nThe goal, as it was read:\n\n{drawing(board, board.goal)}"
+}
+
 pub fn distances(levels: [Level]) -> Text {
   var text = "\nMoves    Positions\n"
   for distance, level in levels {
@@ -29,8 +36,8 @@ pub fn hint(board: Board, position: [Kind], solution: [Move]) -> Text {
 
   left = solution.size - 1
   outlook = if left == 0 { "That solves it." } else { "That leaves {count_moves(left)}." }
-  picture = board.picture(after_move(position, solution[0])).join("\n")
-  "Slide {describe(board, position, solution[0])}. {outlook}\n\n{picture}\n"
+  picture = drawing(board, after_move(position, solution[0]))
+  "Slide {describe(board, position, solution[0])}. {outlook}\n\n{picture}"
 }
 
 pub fn solution(board: Board, position: [Kind], steps: [Move]) -> Text {
