@@ -272,6 +272,28 @@ test "a build doesn't replace a file that isn't a table" with scenarios {
   })
 }
 
+test "a build doesn't replace a text file that begins as a table does" with scenarios {
+  (board, notes) = ("slide table 1\n. . .\n", "slide table 1\nis the one for Tuesday.\n")
+  with_table(() => {
+    write_file("s.txt", board)
+    write_file("notes.txt", notes)
+    write_file("a.txt", "A . .\n")
+    write_file("empty.table", "")
+    expect run_command("build s.txt s.txt")
+      == refuses(2, "s.txt isn't a table, so it wasn't replaced")
+    expect run_command("build a.txt notes.txt")
+      == refuses(2, "notes.txt isn't a table, so it wasn't replaced")
+    expect read_file("s.txt") == board and read_file("notes.txt") == notes
+
+    expect run_command("build s.txt s.table") == builds(
+      "120 of 120 arrangements can be solved. The hardest takes 8 moves.",
+      "slide table     1\n    .     .     .\n",
+    )
+    expect run_command("build a.txt empty.table")
+      == builds("3 of 3 arrangements can be solved. The hardest takes 2 moves.", "A . .\n")
+  })
+}
+
 test "a file that's saved under the table's name during the search is kept" with scenarios {
   with_table(() => {
     // The third file operation is the first after the search.
