@@ -63,6 +63,13 @@ fn open_table(board: cli.File, table: cli.File) -> Table {
 
 // A slip in the arguments mustn't cost the tutor a board, or any other file.
 fn may_replace(path: Path) -> Bool {
+  // Plain text is never given up: the file is missing or empty, or else it has a zero byte.
+  claim every contents: List<u8> {
+    if succeeds and result and io.holds(path.display(), contents) {
+      contents.has(0) or any io.stat(_) returned found { found is none or found?.size == 0 }
+    }
+  }
+
   existing = io.stat(path) else return true
   existing.kind is :file and (existing.size == 0 or table_file.has_signature(io.open(path)))
 }

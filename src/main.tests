@@ -294,6 +294,34 @@ test "a build doesn't replace a text file that begins as a table does" with scen
   })
 }
 
+fn expect_replaced_only_if_table(contents: [u8]) {
+  is_table = contents.starts_with("slide table 1\n") and contents.has(0)
+  scenarios.run(main, autostart: false, files: [("five", five), ("file", contents)], () => {
+    result = run_command("build five file")
+    if contents.is_empty() or is_table {
+      expect result == builds(five_summary, five)
+      expect run_command("check five file").exit_code == 0
+    } else {
+      expect result == refuses(2, "file isn't a table, so it wasn't replaced")
+      expect read_file_bytes("file") == contents
+    }
+  })
+}
+
+test "a build replaces no text, however much it looks like a table" (rest: List<u8>)
+    with scenarios {
+  set_time_limit(120s)
+  start = each("", "slide table 1", "slide table 1\n")
+  expect_replaced_only_if_table(concat([start, rest]))
+  expect_replaced_only_if_table(concat([start, rest.filter(byte => byte != 0)]))
+}
+
+test "a file is text only if it has no zero byte, however long it is" with scenarios {
+  text = "slide table 1\n".pad_end(each(14, 4095, 4096, 65_536, 300_000))
+  expect_replaced_only_if_table(text)
+  expect_replaced_only_if_table(concat([text, [u8(0)]]))
+}
+
 test "a file that's saved under the table's name during the search is kept" with scenarios {
   with_table(() => {
     // The third file operation is the first after the search.
