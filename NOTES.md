@@ -12,6 +12,7 @@ None.
 6. A puzzle on a sheet takes exactly as many moves as the sheet says, is on it only once, and never
    comes from a damaged page.
 7. A build that fails or is cut off never leaves half a table under the table's name.
+8. A build never replaces a text file, which is one that isn't empty and has no zero byte.
 
 ## Other rules
 - A tile covers one square, for now. A board may have several gaps.
@@ -40,8 +41,8 @@ None.
 - Besides its marks, a table keeps the number of positions at each distance and up to 100 examples of
   each, from which a sheet sets out to find others. That's why a sheet has at most 100 puzzles.
 - `build` may replace another board's table, without asking.
-- `build` replaces only an empty file or one whose first line is `slide table 1`, as a table's is,
-  whichever board it's for. It looks before the search, and again just before the new table is synced
-  and takes the name. A table whose first bytes are damaged has to be deleted by hand.
+- `build` replaces only an empty file, or one that has a zero byte and whose first line is
+  `slide table 1`, as a table's is. It looks before the search, and again just before the new table is
+  synced and takes the name. A table whose first bytes are damaged has to be deleted by hand.
 - A build that's killed while it writes can leave a hidden, unfinished file beside the table. The next
   build of that table removes it.

@@ -74,6 +74,9 @@ Proved, of the calls that finish:
   that the file holds there, on a page that passed its check. Saving the pages to disk is only tested.
 - A page passes its check exactly when its checksum, its number and its board's id are right.
   Changing any one byte makes it fail. Wider damage is left to the 64-bit checksum.
+- A build gives a table its name only if, once the table was written, the file there was missing, was
+  empty or had a zero byte, and so wasn't text. Text that's saved under that name after this last
+  look, while the table is being synced, can still be lost.
 - Whatever a table holds, a solution has only legal moves and ends at the goal, and a sheet has no
   puzzle twice.
 - From a table as it was built, or one whose damaged pages all fail their checks:

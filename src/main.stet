@@ -71,7 +71,22 @@ fn may_replace(path: Path) -> Bool {
   }
 
   existing = io.stat(path) else return true
-  existing.kind is :file and (existing.size == 0 or table_file.has_signature(io.open(path)))
+  if existing.kind is not :file { return false }
+  if existing.size == 0 { return true }
+
+  file = io.open(path)
+  table_file.has_signature(file) and has_zero_byte(file)
+}
+
+// Every table has one, in its first page's number, and no plain text does.
+fn has_zero_byte(file: io.File) -> Bool {
+  var chunk = [u8(0); 4096], at: Size = 0
+  loop {
+    count = file.read_at(at, edit chunk)
+    if count == 0 { return false }
+    if chunk[..count].has(0) { return true }
+    at += count
+  }
 }
 
 fn refuse_overwrite(table: cli.File) {
