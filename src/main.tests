@@ -575,6 +575,29 @@ test "whatever stops a build, the table is the old one or the new one" with scen
   })
 }
 
+fn file_names() -> List<Text> {
+  scenarios.main_host().edit_disk(disk => disk.files.keys().sorted())
+}
+
+test "Ctrl-C while the table is being saved leaves no hidden file" with scenarios {
+  with_table(() => {
+    names = file_names()
+    process = scenarios.start_command("build twins new")
+    _ = sim.pause_at_file_operation(
+      6,
+      1m,
+      () => process.wait_for_exit(1m),
+      _ => {
+        expect file_names() != names and read_file_bytes("new") is none
+        process.signal(:int)
+      },
+    )
+
+    expect process.exit_code() == 130
+    expect file_names().filter(name => name != "new") == names
+  })
+}
+
 test "two commands at once act as if one ran after the other" with scenarios {
   with_table(() => {
     check_concurrent("build twins table", each("build five table", "check five table"))
