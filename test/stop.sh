@@ -1,0 +1,45 @@
+#!/bin/sh
+# Sends real signals to the built program, $PROGRAM, while it builds tables of the largest size.
+set -eu
+
+fail() { echo "$1"; exit 1; }
+
+# A shell would have a command in the background ignore Ctrl-C.
+start_build() {
+  rm -rf tables
+  mkdir tables
+  env --default-signal "$PROGRAM" build "$1" tables/table > out &
+}
+
+# Sends a signal. The build has to end by it in under three seconds and leave nothing, unless it had
+# already written the whole table.
+stop_build() {
+  sent=$(date +%s)
+  kill -s "$1" $! || true
+  status=0
+  wait $! || status=$?
+  if test "$(ls -A tables)" = table; then
+    "$PROGRAM" check row tables/table > out
+    return
+  fi
+
+  test -z "$(ls -A tables)" || fail "$1 left $(ls -A tables)"
+  test "$status" -gt 128 && test "$(kill -l "$status")" = "$1" || fail "$1 gave exit code $status"
+  test $(($(date +%s) - sent)) -le 2 || fail "$1 took too long to stop the build"
+}
+
+# This one has a long search.
+printf '1 2 3 4\n5 6 7 8\n9 10 11 .\n' > eleven
+
+# This one has next to none, and then 120 MB to write.
+echo '1 2 3 4 5 6 7 8 9 10 11 .' > row
+
+for signal in INT TERM HUP; do
+  start_build eleven
+  sleep 1
+  stop_build "$signal"
+
+  start_build row
+  while test -z "$(ls -A tables)"; do kill -0 $!; done
+  stop_build "$signal"
+done
