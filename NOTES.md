@@ -11,7 +11,9 @@ None.
 5. A table made for another board, or a damaged page, never supplies an answer.
 6. A puzzle on a sheet takes exactly as many moves as the sheet says, is on it only once, and never
    comes from a damaged page.
-7. A build that fails or is cut off never leaves half a table under the table's name.
+7. A build that fails, or is stopped by Ctrl-C, a request to terminate or a closed terminal, leaves no
+   unfinished file under any name. However a build ends, the table's name has what it had before, or
+   the whole new table.
 8. A build never replaces a text file, which is one that isn't empty and has no zero byte.
 
 ## Other rules
@@ -44,5 +46,9 @@ None.
 - `build` replaces only an empty file, or one that has a zero byte and whose first line is
   `slide table 1`, as a table's is. It looks before the search, and again just before the new table is
   synced and takes the name. A table whose first bytes are damaged has to be deleted by hand.
-- A build that's killed while it writes can leave a hidden, unfinished file beside the table. The next
+- Ctrl-C stops a build within a second or two, even during the search. The build prints nothing, and
+  ends by the signal. If the table is already being synced, that finishes first, and the table stays.
+- While it saves, a build heeds Ctrl-C even if a script started it with `&`. Under `nohup` it outlives
+  the terminal.
+- Only a forced kill or a power cut can leave a hidden, unfinished file beside the table. The next
   build of that table removes it.

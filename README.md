@@ -50,6 +50,7 @@ character, the spaces are optional.
     $ slide sheet boards/eight.txt eight.table --moves 10 --seed 42
     $ slide check boards/eight.txt eight.table
 
+- `build` won't replace a text file, and it's safe to stop it with Ctrl-C.
 - `solve` lists a whole shortest solution.
 - `sheet` prints eight puzzles, from easy to expert, or `--count` of them, up to 100. `--grade` (easy,
   medium, hard or expert) or `--moves` chooses one difficulty. `--answers` adds a page of solutions.
@@ -104,5 +105,7 @@ Only tested:
 - That a command which needs a damaged page, or is given another board's table or one of the wrong
   size, prints nothing and exits with 3. Each page of a table is damaged in turn.
 - That a build which is killed, loses power or meets a failing disk leaves the old table or the new.
+- That Ctrl-C, a request to terminate, a closed terminal or a failed write, at any step of a build,
+  leaves no unfinished file.
 - That a build doesn't replace a file that isn't a table, even one that's saved while it searches.
 - That a table's bytes are the same as in the first version, for one sample board.

@@ -9,6 +9,7 @@ import ./report
 import ./search
 import ./sheet { Difficulty, Grade, PuzzleCount }
 import ./solver
+import ./stopping { Stopped }
 import ./table_file { BadTable, Table }
 
 // Past its signature, a table is only read a checked page at a time.
@@ -105,9 +106,17 @@ fn build(board: Board, table: cli.File) -> Text {
 
   refuse_overwrite(table)
   survey = search.explore(board)
-  io.save_with(table.path(), add => {
-    _ = table_file.write(board, survey, add)
-    refuse_overwrite(table)
+
+  // Until now a signal could simply end the program. From here, the save has a file to remove.
+  stopping.with_signals_held(stop_if_asked => {
+    io.save_with(table.path(), add => {
+      _ = table_file.write(board, survey, page => {
+        stop_if_asked()
+        add(page)
+      })
+
+      refuse_overwrite(table)
+    })
   })
 
   report.summary(board, survey.levels) + report.goal_as_read(board)
@@ -210,6 +219,7 @@ fn main() -> u8 {
         complain(bad_input, "{file.name} isn't a table, so it wasn't replaced")
       io.Error(reason) => complain(bad_input, "{reason}")
       BadTable(reason) => complain(bad_table, "{reason}")
+      Stopped(stopped) => stopped.end_program()
     }
   }
 
