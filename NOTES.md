@@ -1,7 +1,9 @@
 # Notes
 
 ## Open questions
-None.
+- **Does rule 8 have to cover a build's last moments?** Here, text that another program saves under the
+  table's name while the finished table is being synced is still replaced. A later look would shorten
+  that time but not end it, and `build` would need the right to write other files in the folder.
 
 ## Rules that must always hold
 1. Every arrangement has exactly one place in the table, and every place has one arrangement.

@@ -21,7 +21,7 @@ wall and two tiles, and two pictures as one tall board. So look at the goal that
 
 A board may have up to 64 squares besides its walls, and up to 500,000,000 arrangements. The largest
 took up to a minute and a half and about 260 MB of memory to build on four cores, and their tables are
-about 125 MB.
+about 125 MB. A sheet of eight from them takes under a second, and one of 100 several seconds.
 
 ## Use it
 
@@ -75,9 +75,9 @@ Proved, of the calls that finish:
   that the file holds there, on a page that passed its check. Saving the pages to disk is only tested.
 - A page passes its check exactly when its checksum, its number and its board's id are right.
   Changing any one byte makes it fail. Wider damage is left to the 64-bit checksum.
-- A build gives a table its name only if, once the table was written, the file there was missing, was
-  empty or had a zero byte, and so wasn't text. Text that's saved under that name after this last
-  look, while the table is being synced, can still be lost.
+- A file is judged fit to replace only if it's missing, is empty or has a zero byte, so text never
+  is. A build succeeds only if that was judged after the table was written. That it's judged of the
+  right file, before that file is replaced, is only tested.
 - Whatever a table holds, a solution has only legal moves and ends at the goal, and a sheet has no
   puzzle twice.
 - From a table as it was built, or one whose damaged pages all fail their checks:
@@ -108,4 +108,5 @@ Only tested:
 - That Ctrl-C, a request to terminate, a closed terminal or a failed write, at any step of a build,
   leaves no unfinished file.
 - That a build doesn't replace a file that isn't a table, even one that's saved while it searches.
+  One that's saved under the table's name later still, as the finished table is synced, can be lost.
 - That a table's bytes are the same as in the first version, for one sample board.

@@ -12,7 +12,7 @@ import ./solver
 import ./stopping { Stopped }
 import ./table_file { BadTable, Table }
 
-// Past its signature, a table is only read a checked page at a time.
+// Except to tell whether it is one, a table is only read a checked page at a time.
 claim never uses files except [
   read_board,
   may_replace,
