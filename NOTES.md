@@ -1,43 +1,55 @@
 # Notes
 
 ## Open questions
-- **Does rule 8 have to cover a build's last moments?** Here, text that another program saves under the
-  table's name while the finished table is being synced is still replaced. A later look would shorten
-  that time but not end it, and `build` would need the right to write other files in the folder.
+- **Does a line that changes nothing make another board?** Here it doesn't. `A = 1x1`, or a goal line
+  that lists every label, gives the same table as no such line. That goal line is still shown.
 
 ## Rules that must always hold
-1. Every arrangement has exactly one place in the table, and every place has one arrangement.
+1. Every arrangement has exactly one place in the table, which no other shares. Only a board with large
+   tiles may have spare places.
 2. A board with too many arrangements is refused before any searching or writing.
-3. Each hint is a legal move that leads exactly one move closer to the goal.
-4. A position is called impossible only if no moves lead from it to the goal.
+3. Each hint is a legal move that leads exactly one move closer to the nearest solved position.
+4. A position is called impossible only if no moves lead from it to any solved position.
 5. A table made for another board, or a damaged page, never supplies an answer.
 6. A puzzle on a sheet takes exactly as many moves as the sheet says, is on it only once, and never
    comes from a damaged page.
 7. A build that fails, or is stopped by Ctrl-C, a request to terminate or a closed terminal, leaves no
    unfinished file under any name. However a build ends, the table's name has what it had before, or
    the whole new table.
-8. A build never replaces a text file, which is one that isn't empty and has no zero byte.
+8. A build never replaces a text file, which is one that isn't empty and has no zero byte. Text that
+   another program saves under the table's name during the build's final sync needs no protection.
+9. A large tile always moves whole: no hint, solution or sheet splits it, turns it, or puts it over a
+   wall, the edge or another tile.
 
 ## Other rules
-- A tile covers one square, for now. A board may have several gaps.
-- A board has at most 500,000,000 arrangements, and at most 64 squares that aren't walls.
+- A tile covers one square, unless a line such as `V = 2x1` gives its label a size. A move slides one
+  whole tile one square, and every square that it enters must be a gap. A board may have several gaps.
+- Given a `goal:` line, a position is solved when those labels' tiles are as pictured, even if no moves
+  lead from it to the picture. Without one, only the picture is solved.
+- A board has at most 500,000,000 orders of its pieces, where a large tile is one piece, and at most 64
+  squares that aren't walls. `build` and `check` report the ways that the tiles can really be laid.
+- Size and goal lines may come anywhere, even between the picture's rows. `goal:` and a size's `x` are
+  lower case. `K=2x2` and `goal:K` are refused, for want of spaces.
 - A puzzle's difficulty is the fewest moves that solve it.
 - The grades are the four quarters of the way from the goal to the board's hardest position. A board
   whose hardest takes under four moves lacks some grades.
-- A sheet never has the goal as a puzzle. If the board has fewer puzzles than were asked for, the
-  sheet has them all, and says so.
+- A sheet never has a solved position as a puzzle. If the board has fewer puzzles than were asked for,
+  the sheet has them all, and says so.
 - Different seeds draw widely on a distance's positions, but a sheet doesn't know of earlier ones, so
   a puzzle can come again by chance. The same table, options and seed give the same sheet.
 - On the 3 by 4 puzzle, 52 sheets of eight have at least 390 different puzzles at 42 moves or at 46,
   and 300 at 50. A sheet of eight takes under two seconds there, and one of 100 under ten.
-- A sheet is 72 columns wide, but a very wide board is printed past them.
-- Spacing and comments in a board's file don't matter. Any other change, even to a label or its
-  case, makes another board, which needs its own table. Labels are ASCII.
+- A sheet is 72 columns wide, but a very wide board, or a long list of the goal's labels, is printed
+  past them.
+- Spacing and comments in a board's file don't matter, nor does the order of its size and goal lines, or
+  of the goal's labels. Any change to the picture, the sizes or the goal, even to a label's case, makes
+  another board, which needs its own table. Labels are ASCII.
 - Any of Unicode's spaces separates squares, and any of its line ends, even a form feed, ends a row.
   A board's file is UTF-8, but its comments may be in an encoding such as Windows-1252. A file with a
   zero byte, as UTF-16 has, is refused.
 - A tile that has look-alikes is named with its row and column, counted from 1 at the top left,
-  including walls.
+  including walls. For a large tile, they are those of its top left square.
+- A position with too many or too few of a label is refused with a count of tiles, and not of squares.
 - A hint reads the pages along a whole solution, and a sheet those that it comes across, which can be
   anywhere even for easy puzzles. Damage to one of those stops the command with nothing printed.
   Damage elsewhere doesn't, unless it's in the header or changes the file's size.
