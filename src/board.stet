@@ -1,8 +1,10 @@
 // A board is written as a picture of its goal, with # for a wall, . for a gap and a label for each
-// tile. Tiles that have the same label look alike.
+// tile. Tiles that have the same label look alike. A line of its own may say that only some tiles
+// have to be as pictured.
 import unicode
 import ./counting { has_more_arrangements }
 import ./numbering { Kind, Numbering, Position, max_arrangements, max_kinds, max_squares }
+import ./rules { Line, Rules }
 
 pub const gap: Kind = 0
 const gap_label = "."
@@ -15,9 +17,10 @@ pub data Spot { row: Size, column: Size }
 pub type Board {
   pub readonly height: Size,
   pub readonly width: Size,
-  pub readonly spots: List<Spot>,   // one for each square
-  pub readonly labels: List<Text>,  // one for each kind
-  pub readonly goal: Position,
+  pub readonly spots: List<Spot>,    // one for each square
+  pub readonly labels: List<Text>,   // one for each kind
+  pub readonly goal: Position,       // as it's pictured
+  pub readonly placed: List<Kind>?,  // the kinds that the goal line lists, in order
   pub readonly numbering: Numbering,
 }
   claim @numbering.covers(@goal) and @spots.size == @goal.size
@@ -70,20 +73,31 @@ fn with_line_feeds(text: Str) -> Text {
   plain
 }
 
-// Splits the picture into rows of equal length, leaving out blank lines and comments.
-fn picture_rows(text: Str) -> List<List<Str>> {
-  var rows = List<List<Str>>()
+// Splits the lines into words, leaving out blank lines and comments.
+fn split_lines(text: Str) -> List<Line> {
+  var lines = List<Line>()
   for index, line in text.trim_prefix("\u{feff}").lines() {
-    row = unicode.words(line.cut_text("//").0)
-    if row.is_empty() { continue }
+    words = unicode.words(line.cut_text("//").0)
+    if not words.is_empty() { lines.push(Line { number: index + 1, words }) }
+  }
+
+  lines
+}
+
+// Returns the picture's rows, which are of equal length.
+fn picture_rows(lines: [Line]) -> List<List<Str>> {
+  var rows = List<List<Str>>()
+  for line in lines {
+    if line.is_rule() { continue }
+    row = line.words
     for word in row {
       if word != wall_label and word != gap_label and not is_label(word) {
-        fail BadBoard.bad_label(index + 1, word)
+        fail BadBoard.bad_label(line.number, word)
       }
     }
 
     if rows.first() is some(first) and row.size != first.size {
-      fail BadBoard.uneven_row(index + 1, row.size, first.size)
+      fail BadBoard.uneven_row(line.number, row.size, first.size)
     }
 
     rows.push(row)
@@ -100,7 +114,8 @@ pub fn Board.from_file(contents: [u8]) -> Board {
 
 pub fn Board.parse(text: Str) -> Board {
   plain = with_line_feeds(text)
-  rows = picture_rows(plain)
+  lines = split_lines(plain)
+  rows = picture_rows(lines)
   var spots = List<Spot>(), pieces = List<Text>()
   for row, words in rows {
     for column, word in words {
@@ -110,11 +125,19 @@ pub fn Board.parse(text: Str) -> Board {
     }
   }
 
-  Board.of(rows.size, rows.first()?.size else 0, spots, pieces)
+  given =
+    Rules.parse(lines.filter(line => line.is_rule()), pieces.filter(word => word != gap_label))
+  Board.of(rows.size, rows.first()?.size else 0, spots, pieces, given)
 }
 
 // `pieces` has the label of what's on each of the spots, at the goal.
-fn Board.of(height: Size, width: Size, take spots: List<Spot>, pieces: [Text]) -> Board {
+fn Board.of(
+  height: Size,
+  width: Size,
+  take spots: List<Spot>,
+  pieces: [Text],
+  given: Rules,
+) -> Board {
   require spots.size == pieces.size
 
   // Every board within the limits is accepted, and no other.
@@ -144,7 +167,12 @@ fn Board.of(height: Size, width: Size, take spots: List<Spot>, pieces: [Text]) -
   if labels.size == 1 { fail BadBoard.no_tile }
   if not goal.has(gap) { fail BadBoard.no_gap }
   places = Numbering.of(goal) else fail BadBoard.too_many_arrangements
-  Board { height, width, spots, labels, goal, numbering: places }
+  placed = given.placed.map(listed => listed.map(label => kind_of(labels, label)).sorted())
+  Board { height, width, spots, labels, goal, placed, numbering: places }
+}
+
+fn kind_of(labels: [Text], label: Str) -> Kind {
+  labels.find(label) else panic("a rule names only the picture's labels")
 }
 
 proof fn thirteen_labels_are_too_many(pieces: [Text], labels: [Text]) {
@@ -154,6 +182,25 @@ proof fn thirteen_labels_are_too_many(pieces: [Text], labels: [Text]) {
   claim has_more_arrangements(pieces, max_arrangements)
 
   counting.different_pieces_multiply(pieces, labels)
+}
+
+// Every tile that has to be in place is as it's pictured.
+pub spec fn Board.is_solved(self, position: [Kind]) -> Bool {
+  placed = @placed else return position == @goal
+  every square, kind in @goal {
+    if placed.has(kind) { position.get(square) == kind }
+  }
+}
+
+pub fn Board.meets_goal(self, position: [Kind]) -> Bool {
+  claim result == @is_solved(position)
+
+  placed = @placed else return position == @goal
+  for square, kind in @goal {
+    if position[square] != kind and placed.has(kind) { return false }
+  }
+
+  true
 }
 
 // Returns a line for each row. The lines are all as long as each other.
@@ -167,8 +214,16 @@ pub fn Board.picture(self, position: [Kind]) -> List<Text> {
   rows.map(row => row.join(" "))
 }
 
-// The board in a standard form, whatever spacing and comments its file had.
-pub fn Board.description(self) -> Text { @picture(@goal).join("\n") }
+// The board in a standard form, whatever spacing, comments and order its file had. A line that
+// changes nothing is left out.
+pub fn Board.description(self) -> Text {
+  var lines = @picture(@goal)
+  if @placed is some(kinds) and kinds.size < @labels.size - 1 {
+    lines.push("goal: {kinds.map(kind => @labels[kind]).join(" ")}")
+  }
+
+  lines.join("\n")
+}
 
 pub type BadPosition =
   | wrong_shape(height: Int, width: Int)

@@ -1,4 +1,5 @@
 import ./model
+import ./rules { BadRule }
 
 const walled = "A A #\nB . 10"
 
@@ -73,4 +74,21 @@ test "every position reads back from its picture" {
 test "any text is read or refused, without a panic" (text: Text) {
   _ = Board.parse(text) catch _ {}
   _ = Board.parse("A .").parse_position(text) catch _ {}
+}
+
+test "a bad goal line is refused with its reason" {
+  expect Board.parse("A . #\ngoal: A {each("B", "a", ".", "#", "A,")}") fails BadRule.not_a_tile(
+    2,
+    _,
+  )
+  expect Board.parse("goal: A\nA B .\ngoal: {each("A", "B")}") fails BadRule.second_goal(3)
+  expect Board.parse("A .\n\ngoal: // A") fails BadRule.empty_goal(3)
+  expect Board.parse("A B .\ngoal: A B A") fails BadRule.repeated_label(2, "A")
+  expect Board.parse("A .\n{each("goal:A", "goal : A", "Goal: A")}") fails BadBoard.bad_label(2, _)
+}
+
+test "a goal's order doesn't change the board, nor does a goal that lists every label" {
+  expect Board.parse(each("goal: A goal\ngoal A B .", "goal A B .\ngoal:\tgoal  A")).description()
+    == "goal    A    B    .\ngoal: goal A"
+  expect Board.parse("A B .\ngoal: B A").description() == "A B ."
 }

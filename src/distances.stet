@@ -11,12 +11,12 @@ pub spec fn played(board: Board, start: [Kind], steps: [Move]) -> [Kind]? {
   if is_legal(board, position, last) { slid(position, last) } else { none }
 }
 
-// At most `count` moves lead to the goal.
+// At most `count` moves lead to a solved position.
 pub spec fn is_within(board: Board, position: [Kind], count: Int) -> Bool {
   decreases count + 1
 
   if count < 0 { return false }
-  position == board.goal or any move: Move {
+  board.is_solved(position) or any move: Move {
     is_legal(board, position, move) and is_within(board, slid(position, move), count - 1)
   }
 }
@@ -87,9 +87,9 @@ pub proof fn move_can_be_undone(board: Board, position: [Kind], move: Move) {
   claim board.numbering.covers(slid(position, move)) == board.numbering.covers(position)
 }
 
-// The moves are legal and end at the goal.
+// The moves are legal and end at a solved position.
 pub spec fn solves(board: Board, start: [Kind], steps: [Move]) -> Bool {
-  played(board, start, steps) is some(end) and end == board.goal
+  played(board, start, steps) is some(end) and board.is_solved(end)
 }
 
 proof fn played_is_within(board: Board, start: [Kind], steps: [Move], count: Int) {

@@ -6,6 +6,7 @@ import ./board { BadBoard, BadPosition, Board }
 import ./distances { solves, takes }
 import ./moves { Move, is_legal, slid }
 import ./report
+import ./rules { BadRule }
 import ./search
 import ./sheet { Difficulty, Grade, PuzzleCount }
 import ./solver
@@ -215,6 +216,7 @@ fn main() -> u8 {
       )
       BadPosition(reason) => complain(bad_input, "{reason}")
       BadBoard(reason) => complain(bad_input, "{reason}")
+      BadRule(reason) => complain(bad_input, "{reason}")
       WouldOverwrite(file) =>
         complain(bad_input, "{file.name} isn't a table, so it wasn't replaced")
       io.Error(reason) => complain(bad_input, "{reason}")

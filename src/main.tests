@@ -7,7 +7,7 @@ import server/scenarios {
   CommandResult, check_all_or_nothing, check_concurrent, read_file, read_file_bytes, run_command,
   write_file,
 }
-import ./model
+import ./model { Rules }
 import ./printed { follow, follow_all, moves_text, spelled }
 
 const five = "1 2 3\n4 5 .\n"
@@ -145,9 +145,44 @@ test "a sheet shows the goal, the puzzles and their answers" with scenarios {
   })
 }
 
+test "a goal line places only some tiles" with scenarios {
+  with_table(() => {
+    write_file("board", "{five}goal: 3 1\n")
+    expect run_command("check board table") == refuses(3, "the table was made for another board")
+    expect run_command("build board table") == builds(
+      "720 of 720 arrangements can be solved. The hardest takes 13 moves.",
+      "{five}\nOnly these must be in place: 1, 3.\n",
+    )
+
+    // No moves lead from this position to the picture.
+    expect run_command("{each("hint", "solve")} board table 123/54.")
+      == prints("This position is the goal already.\n")
+    expect run_command("hint board table 12./543")
+      == prints("Slide 3 up. That solves it.\n\n1 2 3\n5 4 .\n")
+    expect run_command("sheet board table").stdout
+      .contains("| 4 5 . |\n+-------+\n\nOnly these must be in place: 1, 3.\n\n1. easy")
+  })
+}
+
+test "a mistake in a rule names its line, and nothing is written" with scenarios {
+  (lines, message) = each(
+    ("goal: 6", "line 3: the picture has no tile called '6'"),
+    ("goal: 1\ngoal: 2", "line 4: the board already has a goal line"),
+    ("goal:", "line 3: the goal needs at least one label"),
+    ("goal: 1 1", "line 3: the goal lists '1' twice"),
+  )
+  with_table(() => {
+    write_file("board", five + lines)
+    expect run_command("build board new") == refuses(2, message)
+    expect read_file_bytes("new") is none
+  })
+}
+
 // Runs a scene on a machine that has the goal's board and its table.
-fn with_table_for(goal: Str, scene: fn()) {
-  scenarios.run(main, autostart: false, files: [("board", spelled(goal))], () => {
+fn with_table_for(goal: Str, scene: fn()) { with_table_from(spelled(goal), scene) }
+
+fn with_table_from(board_file: Str, scene: fn()) {
+  scenarios.run(main, autostart: false, files: [("board", board_file)], () => {
     expect run_command("build board table").exit_code == 0
     scene()
   })
@@ -167,16 +202,17 @@ fn expect_true_hint(position: Str, distances: Map<Text, Int>) {
   expect printed.position_in(lines[2..].map(line => line[..])) == next
 }
 
-fn expect_true_solution(position: Str, goal: Str, distance: Int) {
+fn expect_true_solution(position: Str, goal: Str, distance: Int, rules: Rules) {
   solution = advice("solve", position).stdout
   expect solution.starts_with("The shortest solution takes {moves_text(distance)}.\n")
   expect printed.steps_in(solution).size == distance
-  expect follow_all(position, printed.steps_in(solution)) == goal
+  expect follow_all(position, printed.steps_in(solution)) is some(end)
+    and model.is_solved(end, goal, rules)
 }
 
 // Tries the hardest position, some other solvable ones, and some that are set out at random.
-fn expect_true_advice(goal: Str, seed: Int) {
-  distances = model.distances(goal)
+fn expect_true_advice(goal: Str, seed: Int, rules: Rules = Rules {}) {
+  distances = model.distances(goal, rules)
   solvable = distances.keys()
   var rng = random.new(seed), positions = copy solvable.last_items(1)
   for _ in 0..3 {
@@ -184,24 +220,24 @@ fn expect_true_advice(goal: Str, seed: Int) {
     positions.push(model.shuffled(goal, edit rng))
   }
 
-  with_table_for(goal, () => {
+  with_table_from(spelled(goal, rules), () => {
     for position in positions {
       match distances.get(position) {
         none => expect advice("hint", position) == advice("solve", position) == impossible()
         some(0) => expect advice("hint", position) == prints("This position is the goal already.\n")
         some(distance) => {
           expect_true_hint(position, distances)
-          expect_true_solution(position, goal, distance)
+          expect_true_solution(position, goal, distance, rules)
         }
       }
     }
   })
 }
 
-fn expect_true_sheet(goal: Str, count: Int, seed: Int) {
-  distances = model.distances(goal)
+fn expect_true_sheet(goal: Str, count: Int, seed: Int, rules: Rules = Rules {}) {
+  distances = model.distances(goal, rules)
   hardest = distances.values().max() else panic("the goal is always reached")
-  with_table_for(goal, () => {
+  with_table_from(spelled(goal, rules), () => {
     result = run_command("sheet board table --answers --count {count} --seed {seed}")
     expect result.exit_code == if hardest == 0 { 1 } else { 0 }
     if hardest == 0 { return }
@@ -210,7 +246,9 @@ fn expect_true_sheet(goal: Str, count: Int, seed: Int) {
     cards = printed.cards_on(sheet, height: goal.count("/") + 1)
     answers = printed.answers_on(answer_page)
     expect cards[0].position == goal
-    expect cards.size - 1 == answers.size == min(count, distances.size - 1)
+    expect cards.size - 1
+      == answers.size
+      == min(count, distances.count((_, distance) => distance > 0))
     expect Set.of(cards.map(card => card.position)).size == cards.size
     for number in 1..cards.size {
       card = cards[number]
@@ -218,7 +256,8 @@ fn expect_true_sheet(goal: Str, count: Int, seed: Int) {
       grade = ["easy", "medium", "hard", "expert"][(4 * distance - 1) / hardest]
       expect (card.title, card.moves) == ("{number}. {grade}", moves_text(distance))
       expect answers["{number}."].size == distance
-      expect follow_all(card.position, answers["{number}."]) == goal
+      expect follow_all(card.position, answers["{number}."]) is some(end)
+        and model.is_solved(end, goal, rules)
     }
   })
 }
@@ -232,6 +271,18 @@ test "a printed sheet is true, and its answers can be played" (seed: Int, count:
     with scenarios {
   set_time_limit(120s)
   expect_true_sheet(model.drawn_goal(seed, limit: 1000), 1 + count % 20, seed)
+}
+
+test "hints and solutions are true on boards with rules" (seed: Int) with scenarios {
+  set_time_limit(120s)
+  (goal, rules) = model.drawn_game(seed, limit: 1000)
+  expect_true_advice(goal, seed, rules)
+}
+
+test "sheets are true on boards with rules" (seed: Int, count: u8) with scenarios {
+  set_time_limit(120s)
+  (goal, rules) = model.drawn_game(seed, limit: 1000)
+  expect_true_sheet(goal, 1 + count % 20, seed, rules)
 }
 
 test "a yard with walls and look-alikes gets true advice" with scenarios {

@@ -21,9 +21,17 @@ pub fn Sketch.goal(self) -> Text {
   squares.chunks(width).map(row => row.join("")).join("/")
 }
 
+// What a board's file says besides its picture. With nothing in `placed`, it has no goal line.
+pub data Rules { placed: List<Char> = [] }
+
 // The text of a board's file.
-pub fn board_file(goal: Str) -> Text {
-  goal.char_list().map(char => if char == '/' { "\n" } else { "{char} " }).join("")
+pub fn board_file(goal: Str, rules: Rules = Rules {}) -> Text {
+  var text = goal.char_list().map(char => if char == '/' { "\n" } else { "{char} " }).join("")
+  if rules.placed.size > 0 {
+    text.add("\ngoal: {rules.placed.map(label => "{label}").join(" ")}")
+  }
+
+  text
 }
 
 pub table Direction | rows: Int | columns: Int {
@@ -63,11 +71,41 @@ pub fn neighbors(position: Str) -> List<Text> {
   found
 }
 
-// The fewest moves between the goal and each position that can be reached.
-pub fn distances(goal: Str) -> Map<Text, Int> {
+// Every way to lay the goal's pieces between its walls. Each is tried on every square that's still
+// free, which ? marks, and the commonest kind fills what's left.
+pub fn all_arrangements(goal: Str) -> List<Text> {
+  pieces = goal.char_list().filter(char => char is not '/' | '#')
+  commonest = pieces.max_by(piece => goal.count("{piece}")) else panic("a board has a gap")
+  var laid =
+    Set.of([goal.char_list().map(char => if pieces.has(char) { "?" } else { "{char}" }).join("")])
+  for piece in pieces.filter(piece => piece != commonest) {
+    var next = Set<Text>()
+    for partial in laid {
+      for at, byte in partial.bytes {
+        if byte == '?' { next.add("{partial[..at]}{piece}{partial[at + 1..]}") }
+      }
+    }
+
+    laid = next
+  }
+
+  laid.keys().map(partial => partial.replace("?", "{commonest}"))
+}
+
+pub fn is_solved(position: Str, goal: Str, rules: Rules) -> Bool {
+  if rules.placed.is_empty() { return position == goal }
+  every at, byte in position.bytes { byte == goal[at] or not rules.placed.has(Char(byte)) }
+}
+
+// The fewest moves that solve each position that can be solved.
+pub fn distances(goal: Str, rules: Rules = Rules {}) -> Map<Text, Int> {
   var found = Map<Text, Int>(), waiting = Deque<Text>()
-  found[goal] = 0
-  waiting.push_back(goal)
+  candidates: List<Text> = if rules.placed.is_empty() { [goal] } else { all_arrangements(goal) }
+  for solved in candidates.filter(position => is_solved(position, goal, rules)) {
+    found[solved] = 0
+    waiting.push_back(solved)
+  }
+
   while waiting.pop_front() is some(position) {
     distance = found.get(position) else panic("it was found before it was queued")
     for next in neighbors(position) {
@@ -121,4 +159,13 @@ pub fn drawn_goal(seed: Int, limit: Int) -> Text {
   pieces.grow_to(height * width, '#')
   rng.shuffle(edit pieces)
   pieces.chunks(width).map(row => row.map(char => "{char}").join("")).join("/")
+}
+
+// Draws a board as `drawn_goal` does, and a goal line for it.
+pub fn drawn_game(seed: Int, limit: Int) -> (Text, Rules) {
+  var rng = random.new(seed)
+  goal = drawn_goal(seed, limit)
+  var labels = Set.of(goal.char_list().filter(char => char is not '/' | '#' | '.')).keys()
+  rng.shuffle(edit labels)
+  (goal, Rules { placed: labels.first_items(1 + rng.below(3)) })
 }

@@ -1,10 +1,12 @@
 // Reads what the commands print as a member of the circle would, and plays it on the model. It uses
 // none of the program's code.
-import ./model { Direction }
+import ./model { Direction, Rules }
 
 // On the boards that these tests write, the model's B has a longer label, so that the pictures have
 // columns of more than one character.
-pub fn spelled(position: Str) -> Text { model.board_file(position).replace("B", "B12") }
+pub fn spelled(position: Str, rules: Rules = Rules {}) -> Text {
+  model.board_file(position, rules).replace("B", "B12")
+}
 
 fn unspelled(words: Str) -> Text { words.replace("B12", "B").replace(" ", "") }
 

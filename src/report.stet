@@ -16,9 +16,15 @@ pub fn summary(board: Board, levels: [Level]) -> Text {
 
 fn drawing(board: Board, position: [Kind]) -> Text { board.picture(position).join("\n") + "\n" }
 
+// What the goal's picture can't show. It goes under the picture, after an empty line.
+fn goal_notes(board: Board) -> Text {
+  kinds = board.placed else return ""
+  "\nOnly these must be in place: {kinds.map(kind => board.labels[kind]).join(", ")}.\n"
+}
+
 // A title or a second picture can pass for rows, so the tutor has to see what was read.
 pub fn goal_as_read(board: Board) -> Text {
-  "\nThe goal, as it was read:\n\n{drawing(board, board.goal)}"
+  "\nThe goal, as it was read:\n\n{drawing(board, board.goal)}{goal_notes(board)}"
 }
 
 pub fn distances(levels: [Level]) -> Text {
@@ -73,6 +79,7 @@ pub fn puzzle_sheet(board: Board, puzzles: [Puzzle], hardest: Int, seed: Int) ->
     + "A move slides one tile one square into a gap (.).{walls}\n"
     + "Each puzzle shows the fewest moves that reach this goal:\n"
     + layout.grid([framed(board.picture(board.goal))])
+    + goal_notes(board)
     + layout.grid(cards)
 }
 

@@ -1,5 +1,5 @@
-// A breadth-first search outward from the goal. Every move can be undone, so a position's distance
-// from the goal is also the fewest moves that solve it.
+// A breadth-first search outward from the solved positions. Every move can be undone, so a
+// position's distance from the nearest of them is also the fewest moves that solve it.
 import parallel
 import ./bit_set { BitSet, Bits, has_member, with_bit }
 import ./board { Board, gap }
@@ -51,12 +51,7 @@ pub fn explore(board: Board, words_per_strip: Size = 512) -> Survey {
   links = Links.of(board)
   var packed = all_unreachable(board.numbering.size()), levels = List<Level>()
   var frontier = BitSet.new(board.numbering.size()), next = BitSet.new(board.numbering.size())
-  visit(edit packed, edit frontier, board.numbering.place_of(board.goal), 0)
-  prove every place: Int {
-    is_at(board, place, 0) == (place == board.numbering.place(board.goal))
-  }
-
-  var count = 1
+  var count = visit_solved(board, edit packed, edit frontier, 64 * words_per_strip)
   while count > 0 {
     // Each place up to this distance has its mark, and the frontier is those at just this distance.
     invariant is_marked_to(board, packed, levels.size)
@@ -70,6 +65,42 @@ pub fn explore(board: Board, words_per_strip: Size = 512) -> Survey {
 
   proof search_is_complete(board, packed, levels.size)
   Survey { marks: packed, levels }
+}
+
+// Marks the solved places, and puts them in the frontier. Returns how many there are. Moves needn't
+// lead from one to another, so unless the picture is the only one, this looks at every place.
+fn visit_solved(board: Board, edit packed: [u8], edit frontier: BitSet, strip_size: Size) -> Size {
+  if board.placed is none {
+    visit(edit packed, edit frontier, board.numbering.place_of(board.goal), 0)
+    return 1
+  }
+
+  var count: Size = 0, start: Size = 0
+  while start < board.numbering.size() {
+    end = min(start + strips_per_batch * strip_size, board.numbering.size())
+    finds = parallel.filled_by((end - start).ceil_div(strip_size), strip => {
+      first = start + strip * strip_size
+      solved_places(board, first, min(first + strip_size, end))
+    })
+
+    for found in finds {
+      count += visit_unmarked(edit packed, edit frontier, found, 0)
+    }
+
+    start = end
+  }
+
+  count
+}
+
+fn solved_places(board: Board, first: Size, end: Size) -> List<u32> {
+  var found = List<u32>(), cursor = board.numbering.cursor()
+  for place in first..end {
+    cursor.seek(board.numbering, place)
+    if board.meets_goal(cursor.position()) { found.push(u32(place)) }
+  }
+
+  found
 }
 
 // Marks the places at `distance`, which are a move beyond the frontier, and puts them in `next`.

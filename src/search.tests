@@ -1,9 +1,9 @@
 import ./fixtures { in_model_form }
-import ./model
+import ./model { Rules }
 
-fn expect_same_as_model(goal: Str, words_per_strip: Size = 512) {
-  board = Board.parse(model.board_file(goal))
-  distances = model.distances(goal)
+fn expect_same_as_model(goal: Str, words_per_strip: Size = 512, rules: Rules = Rules {}) {
+  board = Board.parse(model.board_file(goal, rules))
+  distances = model.distances(goal, rules)
   survey = explore(board, words_per_strip)
 
   var expected = List.filled(board.numbering.size(), 3), counts = List<Int>()
@@ -33,6 +33,12 @@ test "boards of up to 64 squares match the model, in strips of any size" (seed: 
   expect_same_as_model(model.drawn_goal(seed, limit: 5040), 1 + words % 3)
 }
 
+test "boards with rules match the model, in strips of any size" (seed: Int, words: u8) {
+  set_time_limit(120s)
+  (goal, rules) = model.drawn_game(seed, limit: 5040)
+  expect_same_as_model(goal, 1 + words % 3, rules)
+}
+
 test "odd boards match the model too" {
   expect_same_as_model(
     each(
@@ -56,7 +62,7 @@ test "wide boards with walls and look-alikes match the model" {
 }
 
 test "the size of a strip doesn't change the result" {
-  board = Board.parse("1 2 3 4\n5 6 7 .")
+  board = Board.parse("1 2 3 4\n5 6 7 .\n{each("", "goal: 6")}")
   expect explore(board, words_per_strip: each(1, 3)) == explore(board)
 }
 

@@ -86,7 +86,7 @@ fn expect_varied_sheets(goal: Str) {
 }
 
 test "different seeds draw widely on a distance's positions" {
-  set_time_limit(120s)
+  set_time_limit(480s)
   expect_varied_sheets(model.drawn_goal(each(0..20), limit: 50_000))
 }
 

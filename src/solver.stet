@@ -85,7 +85,9 @@ proof fn true_marks_give_hint(
   mark: Mark,
   choices: [Choice],
 ) {
-  require takes(board, position, count), position != board.goal, is_true_mark(board, position, mark)
+  require takes(board, position, count),
+    not board.is_solved(position),
+    is_true_mark(board, position, mark)
   require offers_every_move(board, position, choices), has_true_marks(board, position, choices)
   claim count > 0
     and closer_move(mark, choices) is some(move)
@@ -106,7 +108,7 @@ pub fn solve(edit table: Table, start: [Kind]) -> List<Move>? {
   proved require table.board.numbering.covers(start)
   claim table.follows(old table)
 
-  // Whatever the table holds, the moves are legal and end at the goal.
+  // Whatever the table holds, the moves are legal and end at a solved position.
   claim if succeeds and result is some(steps) { solves(table.board, start, steps) }
 
   // Given true marks, the solution is a shortest one, and there's none only if no moves would do.
@@ -141,7 +143,7 @@ pub fn solve(edit table: Table, start: [Kind]) -> List<Move>? {
 
   var position: Position = copy start
   var solution = List<Move>()
-  while position != table.board.goal {
+  while not table.board.meets_goal(position) {
     invariant table.follows(old table) and table.board.numbering.covers(position)
     invariant played(table.board, start, solution) is some(end) and end == position
     invariant if table.is_truthful() {
