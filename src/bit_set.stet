@@ -13,6 +13,12 @@ inline fn add_member(edit words: [u64], number: Size) {
   words[number / 64] = with_bit(words[number / 64], number % 64, true)
 }
 
+pub inline fn bit_at(word: u64, at: Size) -> Bool {
+  claim result == has_bit(word, at)
+
+  (word >> at) & 1 == 1
+}
+
 pub inline fn with_bit(word: u64, at: Size, is_set: Bool) -> u64 {
   claim every bit in 0..64 {
     has_bit(result, bit) == if bit == at { is_set } else { has_bit(word, bit) }

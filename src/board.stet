@@ -5,13 +5,10 @@ import unicode
 import ./counting { has_more_arrangements }
 import ./numbering { Kind, Numbering, Position, max_arrangements, max_kinds, max_squares }
 import ./rules { Line, Rules }
+import ./tiling { Spot, gap }
 
-pub const gap: Kind = 0
 const gap_label = "."
 const wall_label = "#"
-
-// Where a square is, counting from 0 at the top left.
-pub data Spot { row: Size, column: Size }
 
 // The squares that aren't walls are numbered in reading order.
 pub type Board {
@@ -231,10 +228,6 @@ pub type BadPosition =
   | missing_wall(Spot)
   | unknown_label(Text)
   | wrong_count(label: Text, found: Int, expected: Int)
-
-pub Spot is Shown {
-  fn text(self) -> Text { "row {@row + 1}, column {@column + 1}" }
-}
 
 pub BadPosition is Shown {
   fn text(self) -> Text {

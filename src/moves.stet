@@ -1,6 +1,7 @@
 // The rule of the game: a tile slides one square, into a gap.
-import ./board { Board, Spot, gap }
+import ./board { Board }
 import ./numbering { Kind, Position, same_pieces }
+import ./tiling { Spot, gap }
 
 // The tile on the square `from` slides to the square `to`.
 pub data Move { from: Size, to: Size }

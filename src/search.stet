@@ -2,11 +2,12 @@
 // position's distance from the nearest of them is also the fewest moves that solve it.
 import parallel
 import ./bit_set { BitSet, Bits, has_member, with_bit }
-import ./board { Board, gap }
+import ./board { Board }
 import ./distances { all_take_fewer, is_true_mark, is_within, takes }
 import ./marks { all_unreachable, mark_at, mark_for, packed_mark, set_mark, unreachable }
 import ./moves { Move, are_adjacent, is_legal, slid }
 import ./numbering { Cursor, Kind, Position, max_squares, swapped }
+import ./tiling { gap }
 
 part proofs/search
 
