@@ -5,22 +5,31 @@ import unicode
 import ./counting { has_more_arrangements }
 import ./numbering { Kind, Numbering, Position, max_arrangements, max_kinds, max_squares }
 import ./rules { Line, Rules }
-import ./tiling { Spot, gap }
+import ./tiling { Spot, Tiling, gap, one_square }
 
 const gap_label = "."
 const wall_label = "#"
 
-// The squares that aren't walls are numbered in reading order.
 pub type Board {
   pub readonly height: Size,
   pub readonly width: Size,
-  pub readonly spots: List<Spot>,    // one for each square
+  pub readonly tiling: Tiling,
   pub readonly labels: List<Text>,   // one for each kind
   pub readonly goal: Position,       // as it's pictured
   pub readonly placed: List<Kind>?,  // the kinds that the goal line lists, in order
   pub readonly numbering: Numbering,
 }
-  claim @numbering.covers(@goal) and @spots.size == @goal.size
+  claim @tiling.allows(@goal) and @numbering.covers(@tiling.pieces(@goal))
+
+// The position is a way to lay all of the board's tiles.
+pub spec fn Board.is_arrangement(self, position: [Kind]) -> Bool {
+  @tiling.allows(position) and @numbering.covers(@tiling.pieces(position))
+}
+
+// An arrangement's place in the table is that of its pieces.
+pub spec fn Board.place(self, position: [Kind]) -> Int {
+  @numbering.place(@tiling.pieces(position))
+}
 
 pub type BadBoard =
   | not_text
@@ -165,7 +174,15 @@ fn Board.of(
   if not goal.has(gap) { fail BadBoard.no_gap }
   places = Numbering.of(goal) else fail BadBoard.too_many_arrangements
   placed = given.placed.map(listed => listed.map(label => kind_of(labels, label)).sorted())
-  Board { height, width, spots, labels, goal, placed, numbering: places }
+  Board {
+    height,
+    width,
+    tiling: Tiling.of(spots, [one_square; max_kinds]),
+    labels,
+    goal,
+    placed,
+    numbering: places,
+  }
 }
 
 fn kind_of(labels: [Text], label: Str) -> Kind {
@@ -179,6 +196,21 @@ proof fn thirteen_labels_are_too_many(pieces: [Text], labels: [Text]) {
   claim has_more_arrangements(pieces, max_arrangements)
 
   counting.different_pieces_multiply(pieces, labels)
+}
+
+pub fn Board.place_of(self, position: [Kind]) -> Int {
+  proved require @is_arrangement(position)
+  claim result == @place(position) and 0 <= result < @numbering.size()
+
+  if not @tiling.has_large_tiles { return @numbering.place_of(position) }
+  @numbering.place_of(@tiling.pieces_of(position))
+}
+
+// The place mustn't be a spare one.
+pub fn Board.position_at(self, place: Int) -> Position {
+  claim @is_arrangement(result) and @place(result) == place
+
+  @tiling.lay_out(@numbering.position_at(place)) else panic("the place is an arrangement's")
 }
 
 // Every tile that has to be in place is as it's pictured.
@@ -204,8 +236,13 @@ pub fn Board.meets_goal(self, position: [Kind]) -> Bool {
 pub fn Board.picture(self, position: [Kind]) -> List<Text> {
   widest = @labels.map(label => label.size).max() else panic("the gap has a label")
   var rows = List.filled(@height, List.filled(@width, wall_label.pad_start(widest)))
-  for square, spot in @spots {
-    rows[spot.row][spot.column] = @labels[position[square]].pad_start(widest)
+
+  // A large tile's corner comes before its other squares, so going backward draws it over them.
+  for square, corner in reverse @tiling.spots {
+    (label, shape) = (@labels[position[square]].pad_start(widest), @tiling.shapes[position[square]])
+    for row in corner.row..corner.row + shape.height {
+      for column in corner.column..corner.column + shape.width { rows[row][column] = label }
+    }
   }
 
   rows.map(row => row.join(" "))
@@ -255,7 +292,7 @@ fn Board.split_row(self, row: Str) -> List<Text> {
 
 // Reads a position such as "1 2 3/4 . 5", whose rows end at a slash or at the end of a line.
 pub fn Board.parse_position(self, text: Str) -> Position {
-  claim if succeeds { @numbering.covers(result) }
+  claim if succeeds { @is_arrangement(result) }
 
   slashed = with_line_feeds(text).replace("\n", "/")
   rows = slashed.split('/').map(row => @split_row(row)).filter(row => row.size > 0)
@@ -267,7 +304,7 @@ pub fn Board.parse_position(self, text: Str) -> Position {
   for row, words in rows {
     for column, word in words {
       spot = Spot { row, column }
-      if not @spots.has(spot) {
+      if not @tiling.spots.has(spot) {
         if word != wall_label { fail BadPosition.missing_wall(spot) }
       } else if word == wall_label {
         fail BadPosition.misplaced_wall(spot)

@@ -8,7 +8,7 @@ test "a picture gives the squares, the kinds and the goal" {
   expect (board.height, board.width) == (2, 3)
   expect board.labels == [".", "A", "B", "10"]
   expect board.goal == [1, 1, 2, 0, 3]
-  expect board.spots[2] == Spot { row: 1, column: 0 }
+  expect board.tiling.spots[2] == Spot { row: 1, column: 0 }
   expect board.numbering.size() == 60
 }
 
@@ -46,7 +46,8 @@ test "a board reads back from its description" (seed: Int) {
   goal = model.drawn_goal(seed, limit: 500_000_000)
   board = Board.parse(model.board_file(goal).replace("B", each("B", "a", "B12")))
   again = Board.parse(board.description())
-  expect (again.height, again.width, again.spots) == (board.height, board.width, board.spots)
+  expect (again.height, again.width, again.tiling.spots)
+    == (board.height, board.width, board.tiling.spots)
   expect (again.labels, again.goal) == (board.labels, board.goal)
 }
 
@@ -67,7 +68,7 @@ test "a bad position is refused with its reason" {
 
 test "every position reads back from its picture" {
   board = Board.parse(walled)
-  position = board.numbering.position_at(each(0..60))
+  position = board.position_at(each(0..60))
   expect board.parse_position(board.picture(position).join("/")) == position
 }
 

@@ -39,7 +39,7 @@ pub spec fn is_true_mark(board: Board, position: [Kind], mark: Int) -> Bool {
 pub spec fn all_take_fewer(board: Board, limit: Int) -> Bool {
   every position: Position {
     every count: Int {
-      if board.numbering.covers(position) and takes(board, position, count) { count < limit }
+      if board.is_arrangement(position) and takes(board, position, count) { count < limit }
     }
   }
 }
@@ -84,7 +84,7 @@ pub proof fn move_can_be_undone(board: Board, position: [Kind], move: Move) {
     is_legal(board, next, back) and slid(next, back) == position
   }
 
-  claim board.numbering.covers(slid(position, move)) == board.numbering.covers(position)
+  claim board.is_arrangement(slid(position, move)) == board.is_arrangement(position)
 }
 
 // The moves are legal and end at a solved position.

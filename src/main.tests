@@ -544,9 +544,7 @@ fn pages_along(start: Str, steps: [Text], table: [u8]) -> Set<Int> {
   for number in 0..header_pages { pages.add(number) }
   for words in steps {
     for seen in model.neighbors(position) + [position] {
-      pages.add(
-        header_pages + board.numbering.place_of(board.parse_position(seen)) / marks_per_page
-      )
+      pages.add(header_pages + board.place_of(board.parse_position(seen)) / marks_per_page)
     }
 
     position = follow(position, words) else panic("'{words}' can't be played on {position}")

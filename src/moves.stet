@@ -1,9 +1,9 @@
-// The rule of the game: a tile slides one square, into a gap.
+// The rule of the game: a whole tile slides one square, and each square that it enters is a gap.
 import ./board { Board }
 import ./numbering { Kind, Position, same_pieces }
 import ./tiling { Spot, gap }
 
-// The tile on the square `from` slides to the square `to`.
+// A tile slides so that its top left corner goes from the one square to the other.
 pub data Move { from: Size, to: Size }
 
 pub fn are_adjacent(a: Spot, b: Spot) -> Bool {
@@ -15,11 +15,13 @@ pub fn are_adjacent(a: Spot, b: Spot) -> Bool {
 }
 
 pub spec fn is_legal(board: Board, position: [Kind], move: Move) -> Bool {
-  move.from < position.size == board.spots.size
+  move.from < position.size == board.tiling.spots.size
     and move.to < position.size
     and position[move.from] != gap
     and position[move.to] == gap
-    and are_adjacent(board.spots[move.from], board.spots[move.to])
+    and are_adjacent(board.tiling.spots[move.from], board.tiling.spots[move.to])
+    and board.tiling.allows(position)
+    and board.tiling.allows(slid(position, move))
 }
 
 pub spec fn slid(position: [Kind], move: Move) -> [Kind] {
@@ -29,9 +31,10 @@ pub spec fn slid(position: [Kind], move: Move) -> [Kind] {
 }
 
 pub fn legal_moves(board: Board, position: [Kind]) -> List<Move> {
-  require position.size == board.spots.size
+  proved require board.tiling.allows(position)
   claim every move: Move { result.has(move) == is_legal(board, position, move) }
 
+  covered = board.tiling.covered_squares(position)
   var found = List<Move>()
   for to in 0..position.size {
     if position[to] != gap { continue }
@@ -40,7 +43,9 @@ pub fn legal_moves(board: Board, position: [Kind]) -> List<Move> {
         found.has(move) == (is_legal(board, position, move) and (move.to, move.from) < (to, from))
       }
 
-      if position[from] != gap and are_adjacent(board.spots[from], board.spots[to]) {
+      if position[from] != gap
+          and are_adjacent(board.tiling.spots[from], board.tiling.spots[to])
+          and board.tiling.has_room(position, covered, from, to) {
         found.push(Move { from, to })
       }
     }
@@ -60,7 +65,7 @@ pub fn after_move(position: [Kind], move: Move) -> Position {
 
 // Names the tile and its direction. A tile that has look-alikes is told apart by its square.
 pub fn describe(board: Board, position: [Kind], move: Move) -> Text {
-  (from, to) = (board.spots[move.from], board.spots[move.to])
+  (from, to) = (board.tiling.spots[move.from], board.tiling.spots[move.to])
   direction = if from.row == to.row {
     if to.column < from.column { "left" } else { "right" }
   } else {

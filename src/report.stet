@@ -73,7 +73,7 @@ pub fn puzzle_sheet(board: Board, puzzles: [Puzzle], hardest: Int, seed: Int) ->
     cards.push(title + framed(board.picture(puzzle.position)))
   }
 
-  has_walls = board.spots.size < board.height * board.width
+  has_walls = board.tiling.spots.size < board.height * board.width
   walls = if has_walls { " Walls (#) stay put." } else { "" }
   "SLIDING PUZZLES (seed {seed})\n\n"
     + "A move slides one tile one square into a gap (.).{walls}\n"

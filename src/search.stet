@@ -37,8 +37,8 @@ const strips_per_batch = 64
 // Every arrangement has its true mark, at its place.
 pub spec fn has_true_marks(board: Board, packed: [u8]) -> Bool {
   every position: Position {
-    if board.numbering.covers(position) {
-      packed_mark(packed, board.numbering.place(position)) is some(mark)
+    if board.is_arrangement(position) {
+      packed_mark(packed, board.place(position)) is some(mark)
         and is_true_mark(board, position, mark)
     }
   }
@@ -72,7 +72,7 @@ pub fn explore(board: Board, words_per_strip: Size = 512) -> Survey {
 // lead from one to another, so unless the picture is the only one, this looks at every place.
 fn visit_solved(board: Board, edit packed: [u8], edit frontier: BitSet, strip_size: Size) -> Size {
   if board.placed is none {
-    visit(edit packed, edit frontier, board.numbering.place_of(board.goal), 0)
+    visit(edit packed, edit frontier, board.place_of(board.goal), 0)
     return 1
   }
 
@@ -263,11 +263,11 @@ fn Links.of(board: Board) -> Links {
   claim result.fits(board)
 
   var squares = u64(0), adjacent = [u64(0); max_squares]
-  for square, spot in board.spots {
+  for square, spot in board.tiling.spots {
     invariant square <= 64 and every bit in 0..64 { has_bit(squares, bit) == (bit < square) }
 
     squares = with_bit(squares, square, true)
-    for other, other_spot in board.spots {
+    for other, other_spot in board.tiling.spots {
       invariant every a in 0..64 {
         every b in 0..64 {
           has_bit(adjacent[a], b) == ((a, b) < (square, other) and touch(board, a, b))
@@ -296,10 +296,10 @@ inline fn add_neighbors(
   proved require links.fits(board), cursor.fits(board.numbering)
   claim (old found).is_prefix_of(found)
   claim every at in (old found).size..found.size {
-    is_step(board, board.numbering.place(cursor.position()), found[at])
+    is_step(board, board.place(cursor.position()), found[at])
   }
 
-  claim has_neighbors_of(board, packed, board.numbering.place(cursor.position()), found)
+  claim has_neighbors_of(board, packed, board.place(cursor.position()), found)
 
   spec position = cursor.position()
   proof numbering.cursor_is_at_arrangement(cursor, board.numbering)

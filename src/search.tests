@@ -8,7 +8,7 @@ fn expect_same_as_model(goal: Str, words_per_strip: Size = 512, rules: Rules = R
 
   var expected = List.filled(board.numbering.size(), 3), counts = List<Int>()
   for position, distance in distances {
-    expected[board.numbering.place_of(board.parse_position(position))] = distance % 3
+    expected[board.place_of(board.parse_position(position))] = distance % 3
     counts.grow_to(distance + 1, 0)
     counts[distance] += 1
   }
@@ -19,7 +19,7 @@ fn expect_same_as_model(goal: Str, words_per_strip: Size = 512, rules: Rules = R
   for distance, level in survey.levels {
     expect level.examples.size == Set.of(level.examples).size == min(counts[distance], 100)
     for place in level.examples {
-      expect distances.get(in_model_form(board, board.numbering.position_at(place))) == distance
+      expect distances.get(in_model_form(board, board.position_at(place))) == distance
     }
   }
 }

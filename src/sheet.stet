@@ -114,13 +114,13 @@ fn steps_per_puzzle(levels: [Level]) -> Size { 10_000 + 50 * levels.size }
 // would favor the few positions that lead off to other parts of the game.
 fn fresh_position(edit table: Table, distance: Size, taken: [Puzzle], edit rng: Rng) -> Position {
   claim table.follows(old table)
-  claim if succeeds { table.board.numbering.covers(result) }
+  claim if succeeds { table.board.is_arrangement(result) }
   claim if succeeds {
     every puzzle in taken { puzzle.position != result }
   }
 
   level = table.levels[distance]
-  examples = level.examples.map(place => table.board.numbering.position_at(place))
+  examples = level.examples.map(place => table.board.position_at(place))
   start = rng.choice(examples.filter(position => is_fresh(position, taken)))
     else panic("the plan asks no level for more puzzles than it has examples")
   if examples.size == level.count { return start }

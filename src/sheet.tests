@@ -106,7 +106,7 @@ test "they do on boards that are hard to get about, too" {
 test "a header whose example is too easy, or can't be solved, gives no sheet" {
   board = Board.parse("A B .")
   var survey = search.explore(board)
-  example = board.numbering.place_of(board.parse_position(each(". A B", "B A .")))
+  example = board.place_of(board.parse_position(each(". A B", "B A .")))
   survey.levels.push(Level { count: 1, examples: [example] })
   var table = saved_table(board, survey)
   expect choose(edit table, :moves(3), 1, 1) fails BadTable.inconsistent

@@ -25,16 +25,16 @@ spec fn has_true_marks(board: Board, position: [Kind], choices: [Choice]) -> Boo
 }
 
 fn mark_of(edit table: Table, position: [Kind]) -> Mark {
-  proved require table.board.numbering.covers(position)
+  proved require table.board.is_arrangement(position)
   claim table.follows(old table)
   claim if succeeds and table.is_truthful() { is_true_mark(table.board, position, result) }
   claim never fails BadTable.inconsistent
 
-  table.mark(table.board.numbering.place_of(position))
+  table.mark(table.board.place_of(position))
 }
 
 fn choices_from(edit table: Table, position: [Kind]) -> List<Choice> {
-  proved require table.board.numbering.covers(position)
+  proved require table.board.is_arrangement(position)
   claim table.follows(old table)
   claim if succeeds { offers_every_move(table.board, position, result) }
   claim if succeeds and table.is_truthful() { has_true_marks(table.board, position, result) }
@@ -105,7 +105,7 @@ proof fn true_marks_give_hint(
 
 // Returns a shortest solution, or none if the position can't be solved.
 pub fn solve(edit table: Table, start: [Kind]) -> List<Move>? {
-  proved require table.board.numbering.covers(start)
+  proved require table.board.is_arrangement(start)
   claim table.follows(old table)
 
   // Whatever the table holds, the moves are legal and end at a solved position.
@@ -144,7 +144,7 @@ pub fn solve(edit table: Table, start: [Kind]) -> List<Move>? {
   var position: Position = copy start
   var solution = List<Move>()
   while not table.board.meets_goal(position) {
-    invariant table.follows(old table) and table.board.numbering.covers(position)
+    invariant table.follows(old table) and table.board.is_arrangement(position)
     invariant played(table.board, start, solution) is some(end) and end == position
     invariant if table.is_truthful() {
       any total: Size {
@@ -183,10 +183,10 @@ pub fn wander(
   steps: Size,
   edit rng: Rng,
 ) -> List<Position> {
-  proved require table.board.numbering.covers(start)
+  proved require table.board.is_arrangement(start)
   claim table.follows(old table)
   claim if succeeds {
-    every found in result { table.board.numbering.covers(found) }
+    every found in result { table.board.is_arrangement(found) }
   }
 
   var position = copy start, here: Int = distance, barred: Move? = none

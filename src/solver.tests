@@ -14,7 +14,7 @@ test "each move is legal and exactly one closer, by the model" (
   board = copy table.board
   distances = model.distances(sketch.goal())
   for number in numbers {
-    var position = board.numbering.position_at(Int(number) % board.numbering.size())
+    var position = board.position_at(Int(number) % board.numbering.size())
     solution = solve(edit table, position)
     expect solution?.size == distances.get(in_model_form(board, position))
 
@@ -23,7 +23,7 @@ test "each move is legal and exactly one closer, by the model" (
       before = in_model_form(board, position)
       position = after_move(position, move)
       after = in_model_form(board, position)
-      from = board.spots[move.from]
+      from = board.tiling.spots[move.from]
       expect model.Direction.all.any(
         way => model.slide(before, from.row, from.column, way) == after
       )
@@ -35,7 +35,7 @@ test "each move is legal and exactly one closer, by the model" (
 test "marks that lead nowhere give no answer" {
   board = Board.parse("A . .")
   var survey = search.explore(board)
-  marks.set_mark(edit survey.marks, board.numbering.place_of([0, 1, 0]), unreachable)
+  marks.set_mark(edit survey.marks, board.place_of([0, 1, 0]), unreachable)
   var table = saved_table(board, survey)
   expect solve(edit table, [0, 0, 1]) fails BadTable.inconsistent
 }
@@ -45,7 +45,7 @@ test "marks that lead round in a circle give no answer" {
   var survey = search.explore(board)
   circle = [1, 2, 3, 6, 5, 4].map(tile_at => List.filled_by(7, at => Kind(Int(at == tile_at))))
   for step, position in circle {
-    marks.set_mark(edit survey.marks, board.numbering.place_of(position), marks.mark_for(step))
+    marks.set_mark(edit survey.marks, board.place_of(position), marks.mark_for(step))
   }
 
   survey.levels = survey.levels.repeat(20)

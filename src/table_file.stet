@@ -55,8 +55,8 @@ pub spec fn saved_mark(contents: [u8], board: Board, board_id: u64, place: Int) 
 // Each mark on the file's sound pages is true. Any number of its pages may fail their checks.
 pub spec fn is_true_file(contents: [u8], board: Board, board_id: u64) -> Bool {
   every position: Position {
-    if board.numbering.covers(position)
-        and saved_mark(contents, board, board_id, board.numbering.place(position)) is some(mark) {
+    if board.is_arrangement(position)
+        and saved_mark(contents, board, board_id, board.place(position)) is some(mark) {
       is_true_mark(board, position, mark)
     }
   }
@@ -99,9 +99,7 @@ pub fn write<E>(board: Board, survey: Survey, add: fn([u8]) fails E) -> ProofOnl
   }
 
   prove every position: Position {
-    if board.numbering.covers(position) {
-      0 <= board.numbering.place(position) < board.numbering.size()
-    }
+    if board.is_arrangement(position) { 0 <= board.place(position) < board.numbering.size() }
   } by {
     numbering.place_stands_for_position(board.numbering, position)
   }
@@ -209,8 +207,7 @@ pub spec fn Table.follows(self, earlier: Table) -> Bool {
 // Every mark on the pages that have been read is true.
 pub spec fn Table.is_truthful(self) -> Bool {
   every position: Position {
-    if @board.numbering.covers(position)
-        and @seen_mark(@board.numbering.place(position)) is some(mark) {
+    if @board.is_arrangement(position) and @seen_mark(@board.place(position)) is some(mark) {
       is_true_mark(@board, position, mark)
     }
   }

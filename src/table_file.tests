@@ -67,7 +67,7 @@ test "a damaged page gives no mark, and the others still do" {
   expect table.mark(marks_per_page) fails BadTable.damaged_page(3)
   expect table.mark(2 * marks_per_page - 1) fails BadTable.damaged_page(3)
   expect table.check_every_page() fails BadTable.damaged_page(3)
-  expect table.mark(table.board.numbering.place_of(table.board.goal)) == 0
+  expect table.mark(table.board.place_of(table.board.goal)) == 0
 }
 
 test "a file of the wrong size or kind, or with a damaged header, doesn't open" {

@@ -37,6 +37,51 @@ pub type Tiling {
   footprints: [[u64; max_squares]; max_kinds],
 }
 
+// A tile of this kind, with its corner on one square, lies on the other.
+pub spec fn Tiling.covers(self, kind: Kind, corner: Int, square: Int) -> Bool {
+  kind != gap
+    and 0 <= corner < @spots.size
+    and 0 <= square < @spots.size
+    and @shapes[kind].reaches(@spots[corner], @spots[square])
+}
+
+// No part of the shape is over a wall or the edge.
+pub spec fn fits(spots: [Spot], shape: Shape, corner: Spot) -> Bool {
+  every row in corner.row..corner.row + shape.height {
+    every column in corner.column..corner.column + shape.width { has_square(spots, row, column) }
+  }
+}
+
+spec fn has_square(spots: [Spot], row: Int, column: Int) -> Bool {
+  any spot in spots { spot.row == row and spot.column == column }
+}
+
+// Every tile fits where it is, and no two are on the same square.
+pub spec fn Tiling.allows(self, position: [Kind]) -> Bool {
+  position.size == @spots.size
+    and (every corner, kind in position {
+      kind == gap or fits(@spots, @shapes[kind], @spots[corner])
+    })
+    and every a in 0..position.size {
+      every b in 0..a {
+        every square in 0..position.size {
+          not (@covers(position[a], a, square) and @covers(position[b], b, square))
+        }
+      }
+    }
+}
+
+pub spec fn Tiling.is_covered(self, position: [Kind], square: Int) -> Bool {
+  any corner in 0..position.size { @covers(position[corner], corner, square) }
+}
+
+// What's on each square, except those that an earlier tile covers.
+pub spec fn Tiling.pieces(self, position: [Kind]) -> [Kind] {
+  last = position.last() else return []
+  earlier = position[..position.size - 1]
+  if @is_covered(earlier, earlier.size) { @pieces(earlier) } else { @pieces(earlier) + [last] }
+}
+
 pub fn Tiling.of(take spots: List<Spot>, shapes: [Shape; max_kinds]) -> Tiling {
   var footprints = [[u64(0); max_squares]; max_kinds]
   for kind in 1..max_kinds {

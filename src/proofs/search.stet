@@ -5,8 +5,8 @@ part of search
 spec fn arrangement(board: Board, place: Int) -> [Kind] {
   opaque
 
-  claim board.numbering.covers(result)
-  claim if 0 <= place < board.numbering.size() { board.numbering.place(result) == place }
+  claim board.is_arrangement(result)
+  claim if 0 <= place < board.numbering.size() { board.place(result) == place }
 
   if 0 <= place < board.numbering.size() { board.numbering.arrangement(place) } else { board.goal }
 }
@@ -21,7 +21,7 @@ spec fn is_step(board: Board, from: Int, to: Int) -> Bool {
   opaque
   any move: Move {
     is_legal(board, arrangement(board, from), move)
-      and board.numbering.place(slid(arrangement(board, from), move)) == to
+      and board.place(slid(arrangement(board, from), move)) == to
   }
 }
 
@@ -34,10 +34,10 @@ spec fn mark_within(board: Board, place: Int, distance: Int) -> Int {
 }
 
 proof fn place_gives_position(board: Board, position: [Kind]) {
-  require board.numbering.covers(position)
-  claim 0 <= board.numbering.place(position) < board.numbering.size()
-  claim arrangement(board, board.numbering.place(position)) == position
-  claim position.size == board.spots.size
+  require board.is_arrangement(position)
+  claim 0 <= board.place(position) < board.numbering.size()
+  claim arrangement(board, board.place(position)) == position
+  claim position.size == board.tiling.spots.size
 
   numbering.place_stands_for_position(board.numbering, position)
   numbering.all_are_as_long(board.numbering, position, board.goal)
@@ -69,7 +69,7 @@ proof fn unmarked_neighbor_is_next(board: Board, from: Int, to: Int, distance: S
 
   position = arrangement(board, from)
   prove every move: Move {
-    if is_legal(board, position, move) and board.numbering.place(slid(position, move)) == to {
+    if is_legal(board, position, move) and board.place(slid(position, move)) == to {
       0 <= to < board.numbering.size() and is_within(board, arrangement(board, to), distance)
     }
   } by {
@@ -92,7 +92,7 @@ proof fn next_is_unmarked_neighbor(board: Board, to: Int, distance: Size) {
   distances.some_move_is_closer(board, position, distance)
   prove every move: Move {
     if is_legal(board, position, move) and takes(board, slid(position, move), distance - 1) {
-      from = board.numbering.place(slid(position, move))
+      from = board.place(slid(position, move))
       0 <= from < board.numbering.size()
         and is_at(board, from, distance - 1)
         and is_step(board, from, to)
@@ -106,20 +106,20 @@ proof fn next_is_unmarked_neighbor(board: Board, to: Int, distance: Size) {
 // Finding one position's neighbors.
 
 spec fn touch(board: Board, a: Int, b: Int) -> Bool {
-  0 <= a < board.spots.size
-    and 0 <= b < board.spots.size
-    and are_adjacent(board.spots[a], board.spots[b])
+  0 <= a < board.tiling.spots.size
+    and 0 <= b < board.tiling.spots.size
+    and are_adjacent(board.tiling.spots[a], board.tiling.spots[b])
 }
 
 spec fn Links.fits(self, board: Board) -> Bool {
-  board.spots.size <= 64 and every a in 0..64 {
-    has_bit(@squares, a) == (a < board.spots.size)
+  board.tiling.spots.size <= 64 and every a in 0..64 {
+    has_bit(@squares, a) == (a < board.tiling.spots.size)
       and every b in 0..64 { has_bit(@adjacent[a], b) == touch(board, a, b) }
   }
 }
 
 spec fn can_exchange(board: Board, position: [Kind], a: Int, b: Int) -> Bool {
-  position.size == board.spots.size
+  position.size == board.tiling.spots.size
     and touch(board, a, b)
     and (position[a] == gap) != (position[b] == gap)
 }
@@ -127,7 +127,7 @@ spec fn can_exchange(board: Board, position: [Kind], a: Int, b: Int) -> Bool {
 spec fn exchanged(board: Board, position: [Kind], a: Int, b: Int) -> Int {
   opaque
   if not (0 <= a < position.size and 0 <= b < position.size) { return -1 }
-  board.numbering.place(swapped(position, min(a, b), max(a, b)))
+  board.place(swapped(position, min(a, b), max(a, b)))
 }
 
 spec fn is_unmarked(packed: [u8], place: Int) -> Bool { packed_mark(packed, place) == unreachable }
@@ -148,10 +148,9 @@ spec fn has_neighbors_of(board: Board, packed: [u8], from: Int, found: [u32]) ->
 }
 
 proof fn exchange_is_step(board: Board, position: [Kind], a: Size, b: Size) {
-  require board.numbering.covers(position), can_exchange(board, position, a, b)
-  claim exchanged(board, position, a, b)
-    == board.numbering.place(swapped(position, min(a, b), max(a, b)))
-  claim is_step(board, board.numbering.place(position), exchanged(board, position, a, b))
+  require board.is_arrangement(position), can_exchange(board, position, a, b)
+  claim exchanged(board, position, a, b) == board.place(swapped(position, min(a, b), max(a, b)))
+  claim is_step(board, board.place(position), exchanged(board, position, a, b))
 
   place_gives_position(board, position)
   move = if position[a] == gap { Move { from: b, to: a } } else { Move { from: a, to: b } }
@@ -167,7 +166,7 @@ proof fn steps_are_exchanges(
   found: [u32],
   from_gaps: Bool,
 ) {
-  require board.numbering.covers(position)
+  require board.is_arrangement(position)
   require every a in 0..position.size {
     every b in 0..position.size {
       if (position[a] == gap) == from_gaps and can_exchange(board, position, a, b) {
@@ -176,12 +175,12 @@ proof fn steps_are_exchanges(
     }
   }
 
-  claim has_neighbors_of(board, packed, board.numbering.place(position), found)
+  claim has_neighbors_of(board, packed, board.place(position), found)
 
   place_gives_position(board, position)
   prove every move: Move {
     if is_legal(board, position, move) {
-      is_handled(packed, found, board.numbering.place(slid(position, move)))
+      is_handled(packed, found, board.place(slid(position, move)))
     }
   } by {
     (a, b) = if from_gaps { (move.to, move.from) } else { (move.from, move.to) }
@@ -307,14 +306,14 @@ proof fn level_is_complete(
 // The end of the search.
 
 proof fn nothing_is_beyond(board: Board, position: [Kind], empty: Size, count: Int) {
-  require board.numbering.covers(position), count >= empty
+  require board.is_arrangement(position), count >= empty
   require every place: Int { not is_at(board, place, empty) }
   decreases count
   claim is_within(board, position, count) == is_within(board, position, empty - 1)
 
   distances.more_moves_do_too(board, position, empty - 1, count)
   place_gives_position(board, position)
-  prove not is_at(board, board.numbering.place(position), empty)
+  prove not is_at(board, board.place(position), empty)
   if count > empty {
     prove every move: Move {
       if is_legal(board, position, move) {
@@ -328,14 +327,14 @@ proof fn nothing_is_beyond(board: Board, position: [Kind], empty: Size, count: I
 }
 
 proof fn mark_is_final(board: Board, position: [Kind], empty: Size) {
-  require board.numbering.covers(position), every place: Int { not is_at(board, place, empty) }
-  claim is_true_mark(board, position, mark_within(board, board.numbering.place(position), empty))
+  require board.is_arrangement(position), every place: Int { not is_at(board, place, empty) }
+  claim is_true_mark(board, position, mark_within(board, board.place(position), empty))
   claim every count: Int {
     if takes(board, position, count) { count < empty }
   }
 
   place_gives_position(board, position)
-  what_mark_within_means(board, board.numbering.place(position), empty)
+  what_mark_within_means(board, board.place(position), empty)
   nothing_is_beyond(board, position, empty, empty)
   prove every count: Int {
     if is_within(board, position, count) { is_within(board, position, empty - 1) }
@@ -353,8 +352,8 @@ proof fn search_is_complete(board: Board, packed: [u8], empty: Size) {
   claim has_true_marks(board, packed) and all_take_fewer(board, empty)
 
   prove every position: Position {
-    if board.numbering.covers(position) {
-      packed_mark(packed, board.numbering.place(position)) is some(mark)
+    if board.is_arrangement(position) {
+      packed_mark(packed, board.place(position)) is some(mark)
         and is_true_mark(board, position, mark)
         and every count: Int {
           if takes(board, position, count) { count < empty }
