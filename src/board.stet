@@ -1,11 +1,11 @@
 // A board is written as a picture of its goal, with # for a wall, . for a gap and a label for each
-// tile. Tiles that have the same label look alike. A line of its own may say that only some tiles
-// have to be as pictured.
+// tile. Tiles that have the same label look alike. Other lines may make some tiles larger, or say
+// that only some have to be as pictured.
 import unicode
 import ./counting { has_more_arrangements }
 import ./numbering { Kind, Numbering, Position, max_arrangements, max_kinds, max_squares }
 import ./rules { Line, Rules }
-import ./tiling { Spot, Tiling, gap, one_square }
+import ./tiling { Shape, Spot, Tiling, gap, one_square }
 
 const gap_label = "."
 const wall_label = "#"
@@ -31,10 +31,19 @@ pub spec fn Board.place(self, position: [Kind]) -> Int {
   @numbering.place(@tiling.pieces(position))
 }
 
+pub data BrokenTile { label: Text, shape: Shape }
+
+pub BrokenTile is Shown {
+  fn text(self) -> Text {
+    "the squares of '{@label}' don't divide into whole tiles {@shape}"
+  }
+}
+
 pub type BadBoard =
   | not_text
   | uneven_row(line: Int, found: Int, expected: Int)
   | bad_label(line: Int, word: Text)
+  | broken_tile(BrokenTile)
   | no_tile
   | no_gap
   | too_many_squares
@@ -49,6 +58,7 @@ pub BadBoard is Shown {
       :bad_label(line, word) =>
         "line {line}: '{word}' isn't #, . or a label of letters (A to Z) and digits. "
           + "Put spaces between the squares"
+      :broken_tile(broken) => "in the picture, {broken}"
       :no_tile => "the board has no tiles"
       :no_gap => "the board has no gap to slide into. Mark one with a dot"
       :too_many_squares => "the board has more than {max_squares} squares that aren't walls"
@@ -112,6 +122,28 @@ fn picture_rows(lines: [Line]) -> List<List<Str>> {
   rows
 }
 
+// Given the label on each spot, returns the pieces in reading order, with each large tile once. The
+// first of a label's squares that's left can only be a corner, so there's one way to divide them.
+fn divide(spots: [Spot], squares: [Text], shape_of: fn(Str) -> Shape) -> List<Text> {
+  var left = Map<Spot, Text>(), pieces = List<Text>()
+  for square, spot in spots { left[spot] = squares[square] }
+  for square, corner in spots {
+    if not left.has(corner) { continue }
+    label = squares[square]
+    shape = shape_of(label)
+    for down in 0..shape.height {
+      for across in 0..shape.width {
+        spot = Spot { row: corner.row + down, column: corner.column + across }
+        if left.swap_remove(spot) != label { fail BrokenTile { label, shape } }
+      }
+    }
+
+    pieces.push(label)
+  }
+
+  pieces
+}
+
 // Labels are ASCII, so a byte that isn't UTF-8 is either in a comment or refused as a label.
 pub fn Board.from_file(contents: [u8]) -> Board {
   if contents.has(0) { fail BadBoard.not_text }  // It may be a table, a document or UTF-16.
@@ -122,21 +154,25 @@ pub fn Board.parse(text: Str) -> Board {
   plain = with_line_feeds(text)
   lines = split_lines(plain)
   rows = picture_rows(lines)
-  var spots = List<Spot>(), pieces = List<Text>()
+  var spots = List<Spot>(), squares = List<Text>()
   for row, words in rows {
     for column, word in words {
       if word == wall_label { continue }
       spots.push(Spot { row, column })
-      pieces.push(word)
+      squares.push(word)
     }
   }
 
   given =
-    Rules.parse(lines.filter(line => line.is_rule()), pieces.filter(word => word != gap_label))
+    Rules.parse(lines.filter(line => line.is_rule()), squares.filter(word => word != gap_label))
+  pieces = divide(spots, squares, label => given.shape_of(label)) catch broken {
+    fail BadBoard.broken_tile(broken)
+  }
+
   Board.of(rows.size, rows.first()?.size else 0, spots, pieces, given)
 }
 
-// `pieces` has the label of what's on each of the spots, at the goal.
+// `pieces` has the label of each tile and gap in the picture, in reading order.
 fn Board.of(
   height: Size,
   width: Size,
@@ -144,21 +180,21 @@ fn Board.of(
   pieces: [Text],
   given: Rules,
 ) -> Board {
-  require spots.size == pieces.size
+  require pieces.size <= spots.size
 
   // Every board within the limits is accepted, and no other.
   claim succeeds
-    == (pieces.size <= 64
+    == (spots.size <= 64
       and pieces.has(gap_label)
       and pieces.any(label => label != gap_label)
       and not has_more_arrangements(pieces, 500_000_000))
 
-  if pieces.size > max_squares { fail BadBoard.too_many_squares }
+  if spots.size > max_squares { fail BadBoard.too_many_squares }
   var labels: List<Text> = [gap_label]
-  var goal = List<Kind>()
+  var kinds = List<Kind>()
   for done, piece in pieces {
-    invariant goal.size == done and 1 <= labels.size <= max_kinds and labels[0] == gap_label
-    invariant every square in 0..done { labels.get(goal[square]) == pieces[square] }
+    invariant kinds.size == done and 1 <= labels.size <= max_kinds and labels[0] == gap_label
+    invariant every square in 0..done { labels.get(kinds[square]) == pieces[square] }
 
     kind = labels.find(piece) else labels.size
     if kind == labels.size { labels.push(piece) }
@@ -166,27 +202,23 @@ fn Board.of(
       thirteen_labels_are_too_many(pieces, labels)
     }
 
-    goal.push(Kind.of(kind) else fail BadBoard.too_many_arrangements)
+    kinds.push(Kind.of(kind) else fail BadBoard.too_many_arrangements)
   }
 
-  proof counting.names_do_not_matter(goal, pieces)
+  proof counting.names_do_not_matter(kinds, pieces)
   if labels.size == 1 { fail BadBoard.no_tile }
-  if not goal.has(gap) { fail BadBoard.no_gap }
-  places = Numbering.of(goal) else fail BadBoard.too_many_arrangements
+  if not kinds.has(gap) { fail BadBoard.no_gap }
+  places = Numbering.of(kinds) else fail BadBoard.too_many_arrangements
   placed = given.placed.map(listed => listed.map(label => kind_of(labels, label)).sorted())
-  Board {
-    height,
-    width,
-    tiling: Tiling.of(spots, [one_square; max_kinds]),
-    labels,
-    goal,
-    placed,
-    numbering: places,
-  }
+  var shapes = [one_square; max_kinds]
+  for label, shape in given.sizes { shapes[kind_of(labels, label)] = shape }
+  tiles = Tiling.of(spots, shapes)
+  goal = tiles.lay_out(kinds) else panic("the picture was divided into these pieces")
+  Board { height, width, tiling: tiles, labels, goal, placed, numbering: places }
 }
 
 fn kind_of(labels: [Text], label: Str) -> Kind {
-  labels.find(label) else panic("a rule names only the picture's labels")
+  labels.find(label) else panic("the label is known to be in the picture")
 }
 
 proof fn thirteen_labels_are_too_many(pieces: [Text], labels: [Text]) {
@@ -248,10 +280,18 @@ pub fn Board.picture(self, position: [Kind]) -> List<Text> {
   rows.map(row => row.join(" "))
 }
 
+// The labels whose tiles are larger than a square, in the order that the picture first has them.
+pub fn Board.large_tiles(self) -> List<(Text, Shape)> {
+  List
+    .filled_by(@labels.size, kind => (copy @labels[kind], @tiling.shapes[kind]))
+    .filter(((_, shape)) => shape != one_square)
+}
+
 // The board in a standard form, whatever spacing, comments and order its file had. A line that
 // changes nothing is left out.
 pub fn Board.description(self) -> Text {
   var lines = @picture(@goal)
+  for (label, shape) in @large_tiles() { lines.push("{label} = {shape.height}x{shape.width}") }
   if @placed is some(kinds) and kinds.size < @labels.size - 1 {
     lines.push("goal: {kinds.map(kind => @labels[kind]).join(" ")}")
   }
@@ -264,6 +304,7 @@ pub type BadPosition =
   | misplaced_wall(Spot)
   | missing_wall(Spot)
   | unknown_label(Text)
+  | broken_tile(BrokenTile)
   | wrong_count(label: Text, found: Int, expected: Int)
 
 pub BadPosition is Shown {
@@ -275,6 +316,7 @@ pub BadPosition is Shown {
       :misplaced_wall(spot) => "the board has no wall at {spot}"
       :missing_wall(spot) => "the board has a wall at {spot}"
       :unknown_label(word) => "the board has no tile called '{word}'"
+      :broken_tile(broken) => "in the position, {broken}"
       :wrong_count(label, found, expected) =>
         "the position has {found} of '{label}', but the board has {expected}"
     }
@@ -300,7 +342,7 @@ pub fn Board.parse_position(self, text: Str) -> Position {
     fail BadPosition.wrong_shape(@height, @width)
   }
 
-  var position = List<Kind>()
+  var squares = List<Text>()
   for row, words in rows {
     for column, word in words {
       spot = Spot { row, column }
@@ -308,17 +350,35 @@ pub fn Board.parse_position(self, text: Str) -> Position {
         if word != wall_label { fail BadPosition.missing_wall(spot) }
       } else if word == wall_label {
         fail BadPosition.misplaced_wall(spot)
+      } else if @labels.has(word) {
+        squares.push(word)
       } else {
-        position.push(@labels.find(word) else fail BadPosition.unknown_label(word))
+        fail BadPosition.unknown_label(word)
       }
     }
   }
 
+  @arrangement_showing(squares)
+}
+
+// The arrangement that has these labels on its squares.
+fn Board.arrangement_showing(self, squares: [Text]) -> Position {
+  claim if succeeds { @is_arrangement(result) }
+
+  divided = divide(
+    @tiling.spots,
+    squares,
+    label => @tiling.shapes[kind_of(@labels, label)],
+  ) catch broken {
+    fail BadPosition.broken_tile(broken)
+  }
+
+  pieces = divided.map(label => kind_of(@labels, label))
   for kind in 0..max_kinds {
-    found = position.count(piece => piece == kind)
-    expected = @goal.count(piece => piece == kind)
+    found = pieces.count(piece => piece == kind)
+    expected = @tiling.pieces_of(@goal).count(piece => piece == kind)
     if found != expected { fail BadPosition.wrong_count(@labels[kind], found, expected) }
   }
 
-  position
+  @tiling.lay_out(pieces) else panic("the position was divided into these pieces")
 }

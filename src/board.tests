@@ -1,3 +1,5 @@
+import random
+import ./fixtures { in_model_form }
 import ./model
 import ./rules { BadRule }
 
@@ -92,4 +94,59 @@ test "a goal's order doesn't change the board, nor does a goal that lists every 
   expect Board.parse(each("goal: A goal\ngoal A B .", "goal A B .\ngoal:\tgoal  A")).description()
     == "goal    A    B    .\ngoal: goal A"
   expect Board.parse("A B .\ngoal: B A").description() == "A B ."
+}
+
+test "a bad size line is refused with its reason" {
+  size = each("", "2", "x2", "1x", "0x2", "1x0", "-1x2", "+1x2", "1.0x2", "1X2", "1 x 2", "1x2x1")
+  expect Board.parse("A A .\nA = {size}") fails BadRule.bad_size(2, "A")
+  expect Board.parse("A A . #\n{each("B", ".", "#")} = 1x1") fails BadRule.not_a_tile(2, _)
+  expect Board.parse("A = 1x2\nA A .\nA = 1x2") fails BadRule.second_size(3, "A")
+  expect Board.parse("A A .\nA=1x2") fails BadBoard.bad_label(2, _)
+}
+
+test "a picture has to divide into whole tiles" {
+  text = each(
+    "A A A .\nA = 1x2",
+    "A A .\nA = 2x1",
+    "A # A .\nA = 1x2",
+    ". A\nA .\nA = 1x2",
+    "A A .\nA A A\n. A A\nA = 2x2",
+    ". .\n. A\nA = {Int.max_value()}x{Int.max_value()}",
+  )
+  expect Board.parse(text) fails BadBoard.broken_tile(BrokenTile { label: "A", .. })
+}
+
+test "a size of one square doesn't change the board" {
+  expect Board.parse("A A .\nA = 1x1").description() == "A A ."
+}
+
+test "a large tile is one piece for the limit on arrangements, but not for that on squares" {
+  expect Board.parse("A A B C D E F G H I J K .\nA = 1x2").numbering.size() == 479_001_600
+  expect Board.parse("A A B C D E F G H I J K . .\nA = 1x2") fails :too_many_arrangements
+  expect Board.parse("A ".repeat(63) + ".\nA = 1x63").numbering.size() == 2
+  expect Board.parse("A ".repeat(64) + ".\nA = 1x64") fails :too_many_squares
+}
+
+test "a broken tile is named before any count that it upsets" {
+  board = Board.parse("V V .\nV V .\nV = 2x1")
+  expect board.parse_position("VV./V..") fails BadPosition.broken_tile(BrokenTile {
+    label: "V",
+    ..,
+  })
+}
+
+test "a position is read exactly when it's one of the model's arrangements" (seed: Int) {
+  set_time_limit(120s)
+  (goal, given) = model.drawn_game(seed, limit: 1000)
+  board = Board.parse(model.board_file(goal, given))
+  arrangements = model.all_arrangements(goal, given)
+  var rng = random.new(seed)
+  for typed in arrangements.first_items(20)
+      + List.filled_by(50, _ => model.shuffled(goal, edit rng)) {
+    if arrangements.has(typed) {
+      expect in_model_form(board, board.parse_position(typed)) == typed
+    } else {
+      expect board.parse_position(typed) fails BadPosition.broken_tile(_)
+    }
+  }
 }

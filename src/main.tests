@@ -164,8 +164,68 @@ test "a goal line places only some tiles" with scenarios {
   })
 }
 
-test "a mistake in a rule names its line, and nothing is written" with scenarios {
+const klotski = "V V V V\nV V V V\ns H H s\ns K K s\n. K K .\n"
+const klotski_sizes = "K = 2x2\nV = 2x1\nH = 1x2\n"
+
+test "Klotski gets hints, solutions and sheets" with scenarios {
+  set_time_limit(120s)
+  opening = "VKKV/VKKV/VHHV/VssV/s..s"
+  with_table_from("{klotski}{klotski_sizes}goal: K\n", () => {
+    expect advice("solve", opening).stdout.starts_with("The shortest solution takes 116 moves.")
+    expect advice("hint", "VKKV/VKKV/VHHs/Vs.V/ss.V") == prints(
+      "Slide V (row 4, column 4) left. That leaves 104 moves.\n\n"
+        + "V K K V\nV K K V\nV H H s\nV s V .\ns s V .\n"
+    )
+    expect advice("hint", "VVVV/VVVV/HHss/.KKs/.KKs")
+      == prints("This position is the goal already.\n")
+    expect advice("hint", "VKKV/VKKV/VHsV/VHsV/s..s") == refuses(
+      2,
+      "in the position, the squares of 'H' don't divide into whole tiles 1 high and 2 wide",
+    )
+    expect run_command("sheet board table").stdout.contains("""
+      | . K K . |
+      +---------+
+
+      Each V tile is 2 high and 1 wide.
+      Each H tile is 1 high and 2 wide.
+      Each K tile is 2 high and 2 wide.
+      Only these must be in place: K.
+
+      1. easy
+      """)
+
+    write_file("tidy", "goal: K  // the king\nH = 1x2\nK = 2x2\n\n{klotski}\nV  =  2x1\n")
+    expect run_command("solve tidy table VVV./VVVV/sHHV/ssKK/s.KK") == prints("""
+      The shortest solution takes 4 moves.
+        1. Slide V (row 2, column 4) up
+        2. Slide H right
+        3. Slide s (row 4, column 2) up
+        4. Slide K left
+
+      """)
+
+    others: List<Text> = [
+      "{klotski_sizes}goal: K H",
+      klotski_sizes,
+      "K = 2x2\nV = 1x2\nH = 1x2\ngoal: K",
+    ]
+    for lines in others {
+      write_file("other", klotski + lines)
+      expect run_command("hint other table {opening}")
+        == refuses(3, "the table was made for another board")
+    }
+  })
+}
+
+test "a mistake in a rule names its line or label, and nothing is written" with scenarios {
   (lines, message) = each(
+    ("6 = 1x1", "line 3: the picture has no tile called '6'"),
+    ("1 = 0x1", "line 3: the size of '1' needs two whole numbers of at least 1, as in 2x1"),
+    ("1 = 1x1\n1 = 1x1", "line 4: '1' already has a size"),
+    (
+      "1 = 1x2",
+      "in the picture, the squares of '1' don't divide into whole tiles 1 high and 2 wide",
+    ),
     ("goal: 6", "line 3: the picture has no tile called '6'"),
     ("goal: 1\ngoal: 2", "line 4: the board already has a goal line"),
     ("goal:", "line 3: the goal needs at least one label"),
@@ -192,10 +252,10 @@ fn advice(command: Str, position: Str) -> CommandResult {
   run_command("{command} board table '{spelled(position).replace("\n", "/")}'")
 }
 
-fn expect_true_hint(position: Str, distances: Map<Text, Int>) {
+fn expect_true_hint(position: Str, distances: Map<Text, Int>, rules: Rules) {
   lines = advice("hint", position).stdout.lines().map(line => "{line}")
   (move, outlook) = lines[0].trim_prefix("Slide ").cut_text(". ")
-  next = follow(position, move) else panic("'{move}' can't be played on {position}")
+  next = follow(position, move, rules) else panic("'{move}' can't be played on {position}")
   left = distances[position] - 1
   expect distances[next] == left
   expect outlook == if left == 0 { "That solves it." } else { "That leaves {moves_text(left)}." }
@@ -206,7 +266,7 @@ fn expect_true_solution(position: Str, goal: Str, distance: Int, rules: Rules) {
   solution = advice("solve", position).stdout
   expect solution.starts_with("The shortest solution takes {moves_text(distance)}.\n")
   expect printed.steps_in(solution).size == distance
-  expect follow_all(position, printed.steps_in(solution)) is some(end)
+  expect follow_all(position, printed.steps_in(solution), rules) is some(end)
     and model.is_solved(end, goal, rules)
 }
 
@@ -217,7 +277,7 @@ fn expect_true_advice(goal: Str, seed: Int, rules: Rules = Rules {}) {
   var rng = random.new(seed), positions = copy solvable.last_items(1)
   for _ in 0..3 {
     positions.push(solvable[rng.below(solvable.size)])
-    positions.push(model.shuffled(goal, edit rng))
+    positions.push(model.shuffled(goal, edit rng, rules))
   }
 
   with_table_from(spelled(goal, rules), () => {
@@ -226,7 +286,7 @@ fn expect_true_advice(goal: Str, seed: Int, rules: Rules = Rules {}) {
         none => expect advice("hint", position) == advice("solve", position) == impossible()
         some(0) => expect advice("hint", position) == prints("This position is the goal already.\n")
         some(distance) => {
-          expect_true_hint(position, distances)
+          expect_true_hint(position, distances, rules)
           expect_true_solution(position, goal, distance, rules)
         }
       }
@@ -256,7 +316,7 @@ fn expect_true_sheet(goal: Str, count: Int, seed: Int, rules: Rules = Rules {}) 
       grade = ["easy", "medium", "hard", "expert"][(4 * distance - 1) / hardest]
       expect (card.title, card.moves) == ("{number}. {grade}", moves_text(distance))
       expect answers["{number}."].size == distance
-      expect follow_all(card.position, answers["{number}."]) is some(end)
+      expect follow_all(card.position, answers["{number}."], rules) is some(end)
         and model.is_solved(end, goal, rules)
     }
   })

@@ -22,11 +22,14 @@ pub fn Sketch.goal(self) -> Text {
 }
 
 // What a board's file says besides its picture. With nothing in `placed`, it has no goal line.
-pub data Rules { placed: List<Char> = [] }
+pub data Rules { sizes: Map<Char, (Int, Int)> = Map(), placed: List<Char> = [] }
+
+fn Rules.size_of(self, label: Char) -> (Int, Int) { @sizes.get(label) else (1, 1) }
 
 // The text of a board's file.
 pub fn board_file(goal: Str, rules: Rules = Rules {}) -> Text {
   var text = goal.char_list().map(char => if char == '/' { "\n" } else { "{char} " }).join("")
+  for label, size in rules.sizes { text.add("\n{label} = {size.0}x{size.1}") }
   if rules.placed.size > 0 {
     text.add("\ngoal: {rules.placed.map(label => "{label}").join(" ")}")
   }
@@ -48,48 +51,92 @@ pub fn square_at(position: Str, row: Int, column: Int) -> Char? {
   Char(try position.get(row * (width + 1) + column))
 }
 
-// Returns none unless there's a tile at this row and column, and a gap for it to slide into.
-pub fn slide(position: Str, row: Int, column: Int, direction: Direction) -> Text? {
-  (to_row, to_column) = (row + direction.rows, column + direction.columns)
+// Paints a rectangle with `to`. Returns none unless all of it had `from`.
+fn repainted(position: Str, top: Int, left: Int, size: (Int, Int), from: Char, to: Char) -> Text? {
+  if square_at(position, top, left) != from { return none }
+  var painted = copy position.bytes
+  for row in top..top + size.0 {
+    for column in left..left + size.1 {
+      if square_at(position, row, column) != from { return none }
+      painted[row * (position.find_or_end('/') + 1) + column] = u8(Int(to))
+    }
+  }
+
+  painted.into_text()
+}
+
+// A tile's top left square is one that has only whole tiles' worth of its label above and beside
+// it.
+pub fn is_corner(position: Str, row: Int, column: Int, rules: Rules) -> Bool {
+  label = square_at(position, row, column) else return false
+  (height, width) = rules.sizes.get(label) else return label is not '.' | '#'
+  var above = 0, before = 0
+  while square_at(position, row - above - 1, column) == label { above += 1 }
+  while square_at(position, row, column - before - 1) == label { before += 1 }
+  above % height == 0 and before % width == 0
+}
+
+// Returns none unless a tile has its corner at this row and column, and gaps to slide into.
+pub fn slide(
+  position: Str,
+  row: Int,
+  column: Int,
+  direction: Direction,
+  rules: Rules = Rules {},
+) -> Text? {
+  if not is_corner(position, row, column, rules) { return none }
   tile = try square_at(position, row, column)
-  if tile is '.' | '#' or square_at(position, to_row, to_column) != '.' { return none }
-  var grid = position.split('/').map(line => line.char_list())
-  grid[to_row][to_column] = tile
-  grid[row][column] = '.'
-  grid.map(line => line.map(char => "{char}").join("")).join("/")
+  size = rules.size_of(tile)
+  lifted = try repainted(position, row, column, size, tile, '.')
+  repainted(lifted, row + direction.rows, column + direction.columns, size, '.', tile)
 }
 
 // The positions that are a move away.
-pub fn neighbors(position: Str) -> List<Text> {
+pub fn neighbors(position: Str, rules: Rules = Rules {}) -> List<Text> {
   var found = List<Text>()
   for row, line in position.split('/').list() {
     for column in 0..line.size {
-      found.append(Direction.all.filter_map(direction => slide(position, row, column, direction)))
+      found.append(
+        Direction.all.filter_map(direction => slide(position, row, column, direction, rules))
+      )
     }
   }
 
   found
 }
 
-// Every way to lay the goal's pieces between its walls. Each is tried on every square that's still
-// free, which ? marks, and the commonest kind fills what's left.
-pub fn all_arrangements(goal: Str) -> List<Text> {
-  pieces = goal.char_list().filter(char => char is not '/' | '#')
-  commonest = pieces.max_by(piece => goal.count("{piece}")) else panic("a board has a gap")
-  var laid =
-    Set.of([goal.char_list().map(char => if pieces.has(char) { "?" } else { "{char}" }).join("")])
-  for piece in pieces.filter(piece => piece != commonest) {
-    var next = Set<Text>()
-    for partial in laid {
-      for at, byte in partial.bytes {
-        if byte == '?' { next.add("{partial[..at]}{piece}{partial[at + 1..]}") }
-      }
-    }
-
-    laid = next
+// The tiles and the gaps, with each large tile once.
+pub fn pieces_in(position: Str, rules: Rules) -> List<Char> {
+  var pieces = List<Char>()
+  for label in Set.of(position.char_list().filter(char => char is not '/' | '#')) {
+    (height, width) = rules.size_of(label)
+    pieces.grow_by(position.count("{label}") / (height * width), label)
   }
 
-  laid.keys().map(partial => partial.replace("?", "{commonest}"))
+  pieces
+}
+
+// Each way to put one more piece on the squares that are still free, which ? marks.
+fn placings(partial: Str, piece: Char, size: (Int, Int)) -> List<Text> {
+  stride = partial.find_or_end('/') + 1
+  List
+    .filled_by(partial.size, at => at)
+    .filter_map(at => repainted(partial, at / stride, at % stride, size, '?', piece))
+}
+
+// Every way to lay the goal's pieces between its walls. The commonest kind of single square fills
+// what the other pieces leave.
+pub fn all_arrangements(goal: Str, rules: Rules) -> List<Text> {
+  pieces = pieces_in(goal, rules).sorted_by(piece => rules.size_of(piece) == (1, 1))
+  singles = pieces.filter(piece => rules.size_of(piece) == (1, 1))
+  commonest = singles.max_by(piece => goal.count("{piece}")) else panic("a board has a gap")
+  bare = goal.char_list().map(char => if pieces.has(char) { "?" } else { "{char}" }).join("")
+  var laid: List<Text> = [bare]
+  for piece in pieces.filter(piece => piece != commonest) {
+    laid = Set.of(laid.flat_map(partial => placings(partial, piece, rules.size_of(piece)))).keys()
+  }
+
+  laid.map(partial => partial.replace("?", "{commonest}"))
 }
 
 pub fn is_solved(position: Str, goal: Str, rules: Rules) -> Bool {
@@ -100,7 +147,12 @@ pub fn is_solved(position: Str, goal: Str, rules: Rules) -> Bool {
 // The fewest moves that solve each position that can be solved.
 pub fn distances(goal: Str, rules: Rules = Rules {}) -> Map<Text, Int> {
   var found = Map<Text, Int>(), waiting = Deque<Text>()
-  candidates: List<Text> = if rules.placed.is_empty() { [goal] } else { all_arrangements(goal) }
+  candidates: List<Text> = if rules.placed.is_empty() {
+    [goal]
+  } else {
+    all_arrangements(goal, rules)
+  }
+
   for solved in candidates.filter(position => is_solved(position, goal, rules)) {
     found[solved] = 0
     waiting.push_back(solved)
@@ -108,7 +160,7 @@ pub fn distances(goal: Str, rules: Rules = Rules {}) -> Map<Text, Int> {
 
   while waiting.pop_front() is some(position) {
     distance = found.get(position) else panic("it was found before it was queued")
-    for next in neighbors(position) {
+    for next in neighbors(position, rules) {
       if found.has(next) { continue }
       found[next] = distance + 1
       waiting.push_back(next)
@@ -119,7 +171,11 @@ pub fn distances(goal: Str, rules: Rules = Rules {}) -> Map<Text, Int> {
 }
 
 // The same pieces between the same walls, in any order.
-pub fn shuffled(position: Str, edit rng: random.Rng) -> Text {
+pub fn shuffled(position: Str, edit rng: random.Rng, rules: Rules = Rules {}) -> Text {
+  if rules.sizes.size > 0 {
+    return rng.choice(all_arrangements(position, rules)) else panic("the position is one of them")
+  }
+
   var pieces = position.char_list().filter(char => char is not '/' | '#'), text = ""
   rng.shuffle(edit pieces)
   for char in position.chars {
@@ -161,11 +217,40 @@ pub fn drawn_goal(seed: Int, limit: Int) -> Text {
   pieces.chunks(width).map(row => row.map(char => "{char}").join("")).join("/")
 }
 
-// Draws a board as `drawn_goal` does, and a goal line for it.
+// Draws a board with walls, a few large tiles if they fit, and up to `limit` orders of its pieces.
+fn drawn_with_sizes(edit rng: random.Rng, limit: Int) -> (Text, Rules) {
+  loop {
+    longest_side = [3, 4, 5, 8][rng.below(4)]
+    (height, width) = (1 + rng.below(longest_side), 2 + rng.below(longest_side - 1))
+    floor = List.filled_by(height * width, _ => if rng.below(10) == 0 { "#" } else { "?" })
+    var goal = floor.chunks(width).map(row => row.join("")).join("/"), rules = Rules {}
+    for label in "BKV".chars { rules.sizes[label] = (1 + rng.below(3), 1 + rng.below(3)) }
+    large = List.filled_by(1 + rng.below(5), _ => Char("BKV"[rng.below(3)]))
+    small = List.filled_by(rng.below(6), _ => Char("..AC"[rng.below(4)]))
+    for piece in large + small {
+      goal = rng.choice(placings(goal, piece, rules.size_of(piece))) else goal
+    }
+
+    goal = goal.replace("?", [".", ".", "A"][rng.below(3)])
+    rules.sizes.retain((label, _) => goal.contains("{label}"))
+    is_small = arrangements(pieces_in(goal, rules), limit) is not none
+    if is_small and goal.has('.') and rules.sizes.size > 0 { return (goal, rules) }
+  }
+}
+
+// Draws a board that has sizes, a goal line or both.
 pub fn drawn_game(seed: Int, limit: Int) -> (Text, Rules) {
   var rng = random.new(seed)
-  goal = drawn_goal(seed, limit)
-  var labels = Set.of(goal.char_list().filter(char => char is not '/' | '#' | '.')).keys()
+  (has_sizes, has_goal_line) = [(true, true), (true, false), (false, true)][rng.below(3)]
+  (goal, rules) = if has_sizes {
+    drawn_with_sizes(edit rng, limit)
+  } else {
+    (drawn_goal(seed, limit), Rules {})
+  }
+
+  if not has_goal_line { return (goal, rules) }
+
+  var labels = Set.of(pieces_in(goal, rules).filter(piece => piece != '.')).keys()
   rng.shuffle(edit labels)
-  (goal, Rules { placed: labels.first_items(1 + rng.below(3)) })
+  (goal, Rules { ..rules, placed: labels.first_items(1 + rng.below(3)) })
 }

@@ -18,3 +18,10 @@ test "tiles that look alike are told apart by their squares" {
 test "a move leaves a gap behind" {
   expect after_move([1, 2, 0], Move { from: 1, to: 2 }) == [1, 0, 2]
 }
+
+test "a large tile moves only where all of it can, and is named by its corner" {
+  expect moves_from_goal("K K .\nK K {each("#", "s")}\n. . #\nK = 2x2")
+      .filter(move => move.starts_with("K"))
+    == ["K down"]
+  expect moves_from_goal("H H H H .\nH = 1x2") == ["H (row 1, column 3) right"]
+}

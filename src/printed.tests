@@ -14,11 +14,12 @@ pub fn position_in(picture: [Str]) -> Text { picture.map(line => unspelled(line)
 
 // Follows words such as "A left" or "A (row 1, column 4) left". Returns none unless they single out
 // one tile, which can slide that way.
-pub fn follow(position: Str, words: Str) -> Text? {
+pub fn follow(position: Str, words: Str, rules: Rules = Rules {}) -> Text? {
   (tile, some(way)) = words.cut_last(' ') else return none
   var named = List<(Int, Int)>()
   for row, line in position.split('/').list() {
     for column, char in line.char_list() {
+      if not model.is_corner(position, row, column, rules) { continue }
       label = spelled("{char}").trim()
       if tile == label or tile == "{label} (row {row + 1}, column {column + 1})" {
         named.push((row, column))
@@ -27,12 +28,12 @@ pub fn follow(position: Str, words: Str) -> Text? {
   }
 
   [(row, column)] = named else return none
-  model.slide(position, row, column, try Direction.from_name(way))
+  model.slide(position, row, column, try Direction.from_name(way), rules)
 }
 
-pub fn follow_all(start: Str, steps: [Text]) -> Text? {
+pub fn follow_all(start: Str, steps: [Text], rules: Rules = Rules {}) -> Text? {
   var position = "{start}"
-  for words in steps { position = try follow(position, words) }
+  for words in steps { position = try follow(position, words, rules) }
   position
 }
 

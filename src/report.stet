@@ -18,8 +18,13 @@ fn drawing(board: Board, position: [Kind]) -> Text { board.picture(position).joi
 
 // What the goal's picture can't show. It goes under the picture, after an empty line.
 fn goal_notes(board: Board) -> Text {
-  kinds = board.placed else return ""
-  "\nOnly these must be in place: {kinds.map(kind => board.labels[kind]).join(", ")}.\n"
+  var notes = ""
+  for (label, shape) in board.large_tiles() { notes.add("Each {label} tile is {shape}.\n") }
+  if board.placed is some(kinds) {
+    notes.add("Only these must be in place: {kinds.map(kind => board.labels[kind]).join(", ")}.\n")
+  }
+
+  if notes.is_empty() { "" } else { "\n{notes}" }
 }
 
 // A title or a second picture can pass for rows, so the tutor has to see what was read.

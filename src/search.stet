@@ -5,7 +5,7 @@ import ./bit_set { BitSet, Bits, has_member, with_bit }
 import ./board { Board }
 import ./distances { all_take_fewer, is_true_mark, is_within, takes }
 import ./marks { all_unreachable, mark_at, mark_for, packed_mark, set_mark, unreachable }
-import ./moves { Move, are_adjacent, is_legal, slid }
+import ./moves { Move, after_move, are_adjacent, is_legal, slid }
 import ./numbering { Cursor, Kind, Position, max_squares, swapped }
 import ./tiling { gap }
 
@@ -98,7 +98,8 @@ fn solved_places(board: Board, first: Size, end: Size) -> List<u32> {
   var found = List<u32>(), cursor = board.numbering.cursor()
   for place in first..end {
     cursor.seek(board.numbering, place)
-    if board.meets_goal(cursor.position()) { found.push(u32(place)) }
+    position = board.tiling.lay_out(cursor.position()) else continue
+    if board.meets_goal(position) { found.push(u32(place)) }
   }
 
   found
@@ -247,7 +248,11 @@ fn unmarked_neighbors(
       }
 
       cursor.seek(board.numbering, 64 * word + bit)
-      add_neighbors(edit found, board, links, packed, cursor)
+      if board.tiling.has_large_tiles {
+        add_slides(edit found, board, links, packed, cursor.position())
+      } else {
+        add_neighbors(edit found, board, links, packed, cursor)
+      }
     }
 
     word = frontier.next_word(word + 1, end_word)
@@ -284,8 +289,22 @@ fn Links.of(board: Board) -> Links {
   Links { squares, adjacent, has_fewer_gaps_than_tiles: 2 * gaps < board.goal.size }
 }
 
-// Adds the unmarked places that are a move away from the cursor's. A move pairs a tile with a gap,
-// so this starts from whichever there are fewer of.
+// Adds the unmarked places that are a move away from that of these pieces, whatever their sizes.
+fn add_slides(edit found: List<u32>, board: Board, links: Links, packed: [u8], pieces: [Kind]) {
+  position = board.tiling.lay_out(pieces) else panic("the frontier has no spare place")
+  covered = board.tiling.covered_squares(position)
+  for from, kind in position {
+    if kind == gap { continue }
+    for to in Bits { left: links.adjacent[from] } {
+      if not board.tiling.has_room(position, covered, from, to) { continue }
+      place = board.place_of(after_move(position, Move { from, to }))
+      if mark_at(packed, place) == unreachable { found.push(u32(place)) }
+    }
+  }
+}
+
+// The same from the cursor's place, and much quicker, if every tile is one square. A move then just
+// exchanges a tile and a gap, so this starts from whichever there are fewer of.
 inline fn add_neighbors(
   edit found: List<u32>,
   board: Board,

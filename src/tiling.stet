@@ -20,6 +20,10 @@ pub Spot is Shown {
 pub type Side = Int where it >= 1
 pub data Shape { height: Side, width: Side }
 
+pub Shape is Shown {
+  fn text(self) -> Text { "{@height} high and {@width} wide" }
+}
+
 pub const one_square = Shape { height: 1, width: 1 }
 
 pub fn Shape.reaches(self, corner: Spot, spot: Spot) -> Bool {
