@@ -120,7 +120,7 @@ fn build(board: Board, table: cli.File) -> Text {
     })
   })
 
-  report.summary(board, survey.levels) + report.goal_as_read(board)
+  report.summary(survey.arrangements, survey.levels) + report.goal_as_read(board)
 }
 
 type Help = next_move | whole_solution
@@ -182,7 +182,7 @@ fn make_sheet(take table: Table, options: SheetOptions) -> Text {
 fn check(table: Table) -> Text {
   table.check_every_page()
   "All {table.page_count.with_commas()} pages are sound.\n"
-    + report.summary(table.board, table.levels)
+    + report.summary(table.arrangements, table.levels)
     + report.distances(table.levels)
 }
 

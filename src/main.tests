@@ -167,10 +167,36 @@ test "a goal line places only some tiles" with scenarios {
 const klotski = "V V V V\nV V V V\ns H H s\ns K K s\n. K K .\n"
 const klotski_sizes = "K = 2x2\nV = 2x1\nH = 1x2\n"
 
+test "build and check count the ways to lay the tiles, and a build shows their sizes"
+    with scenarios {
+  set_time_limit(120s)
+  (picture, lines, summary, notes) = each(
+    (
+      "{klotski}",
+      "{klotski_sizes}goal: K\n",
+      "53,954 of 65,880 arrangements can be solved. The hardest takes 126 moves.",
+      "Each V tile is 2 high and 1 wide.\nEach H tile is 1 high and 2 wide.\n"
+        + "Each K tile is 2 high and 2 wide.\nOnly these must be in place: K.\n",
+    ),
+    (
+      "A A b #\nc . . .\n# . D D\n",
+      "A = 1x2\n",
+      "5,880 of 5,880 arrangements can be solved. The hardest takes 20 moves.",
+      "Each A tile is 1 high and 2 wide.\n",
+    ),
+  )
+  with_table(() => {
+    write_file("board", picture + lines)
+    expect run_command("build board table") == builds(summary, "{picture}\n{notes}")
+    expect run_command("check board table").stdout.lines()[1] == summary
+  })
+}
+
 test "Klotski gets hints, solutions and sheets" with scenarios {
   set_time_limit(120s)
   opening = "VKKV/VKKV/VHHV/VssV/s..s"
   with_table_from("{klotski}{klotski_sizes}goal: K\n", () => {
+    expect run_command("check board table").stdout.contains("\n    0        6,795\n")
     expect advice("solve", opening).stdout.starts_with("The shortest solution takes 116 moves.")
     expect advice("hint", "VKKV/VKKV/VHHs/Vs.V/ss.V") == prints(
       "Slide V (row 4, column 4) left. That leaves 104 moves.\n\n"

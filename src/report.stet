@@ -8,9 +8,9 @@ import ./sheet { Puzzle, grade_of }
 
 pub fn count_moves(count: Int) -> Text { count.with_noun("move", "moves") }
 
-pub fn summary(board: Board, levels: [Level]) -> Text {
+pub fn summary(arrangements: Size, levels: [Level]) -> Text {
   solvable = levels.sum(level => Int(level.count))
-  "{solvable.with_commas()} of {board.numbering.size().with_commas()} arrangements can be solved. "
+  "{solvable.with_commas()} of {arrangements.with_commas()} arrangements can be solved. "
     + "The hardest takes {count_moves(levels.size - 1)}.\n"
 }
 

@@ -17,6 +17,9 @@ pub data Survey {
 
   // One for each distance, from 0 to the greatest.
   levels: List<Level>,
+
+  // How many of the places aren't spare.
+  arrangements: Size,
 }
 
 // The positions that are at one distance from the goal.
@@ -52,7 +55,8 @@ pub fn explore(board: Board, words_per_strip: Size = 512) -> Survey {
   links = Links.of(board)
   var packed = all_unreachable(board.numbering.size()), levels = List<Level>()
   var frontier = BitSet.new(board.numbering.size()), next = BitSet.new(board.numbering.size())
-  var count = visit_solved(board, edit packed, edit frontier, 64 * words_per_strip)
+  census = visit_solved(board, edit packed, edit frontier, 64 * words_per_strip)
+  var count = census.solved
   while count > 0 {
     // Each place up to this distance has its mark, and the frontier is those at just this distance.
     invariant is_marked_to(board, packed, levels.size)
@@ -65,44 +69,55 @@ pub fn explore(board: Board, words_per_strip: Size = 512) -> Survey {
   }
 
   proof search_is_complete(board, packed, levels.size)
-  Survey { marks: packed, levels }
+  Survey { marks: packed, levels, arrangements: census.arrangements }
 }
 
-// Marks the solved places, and puts them in the frontier. Returns how many there are. Moves needn't
-// lead from one to another, so unless the picture is the only one, this looks at every place.
-fn visit_solved(board: Board, edit packed: [u8], edit frontier: BitSet, strip_size: Size) -> Size {
-  if board.placed is none {
+data Census { arrangements: Size, solved: Size }
+
+// Marks the solved places, and puts them in the frontier. Moves needn't lead to all of them, nor to
+// all of the arrangements, so unless both are known, this looks at every place.
+fn visit_solved(
+  board: Board,
+  edit packed: [u8],
+  edit frontier: BitSet,
+  strip_size: Size,
+) -> Census {
+  if board.placed is none and not board.tiling.has_large_tiles {
     visit(edit packed, edit frontier, board.place_of(board.goal), 0)
-    return 1
+    return Census { arrangements: board.numbering.size(), solved: 1 }
   }
 
-  var count: Size = 0, start: Size = 0
+  var census = Census { arrangements: 0, solved: 0 }, start: Size = 0
   while start < board.numbering.size() {
     end = min(start + strips_per_batch * strip_size, board.numbering.size())
-    finds = parallel.filled_by((end - start).ceil_div(strip_size), strip => {
+    scans = parallel.filled_by((end - start).ceil_div(strip_size), strip => {
       first = start + strip * strip_size
-      solved_places(board, first, min(first + strip_size, end))
+      scan_places(board, first, min(first + strip_size, end))
     })
 
-    for found in finds {
-      count += visit_unmarked(edit packed, edit frontier, found, 0)
+    for scan in scans {
+      census.arrangements += scan.arrangements
+      census.solved += visit_unmarked(edit packed, edit frontier, scan.solved, 0)
     }
 
     start = end
   }
 
-  count
+  census
 }
 
-fn solved_places(board: Board, first: Size, end: Size) -> List<u32> {
-  var found = List<u32>(), cursor = board.numbering.cursor()
+data Scan { arrangements: Size, solved: List<u32> }
+
+fn scan_places(board: Board, first: Size, end: Size) -> Scan {
+  var arrangements: Size = 0, solved = List<u32>(), cursor = board.numbering.cursor()
   for place in first..end {
     cursor.seek(board.numbering, place)
     position = board.tiling.lay_out(cursor.position()) else continue
-    if board.meets_goal(position) { found.push(u32(place)) }
+    arrangements += 1
+    if board.meets_goal(position) { solved.push(u32(place)) }
   }
 
-  found
+  Scan { arrangements, solved }
 }
 
 // Marks the places at `distance`, which are a move beyond the frontier, and puts them in `next`.

@@ -15,6 +15,7 @@ fn expect_same_as_model(goal: Str, words_per_strip: Size = 512, rules: Rules = R
 
   expect List.filled_by(expected.size, place => Int(mark_at(survey.marks, place))) == expected
   expect survey.levels.map(level => Int(level.count)) == counts
+  expect survey.arrangements == model.all_arrangements(goal, rules).size
 
   for distance, level in survey.levels {
     expect level.examples.size == Set.of(level.examples).size == min(counts[distance], 100)

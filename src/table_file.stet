@@ -1,5 +1,7 @@
 // A table on disk. Its first pages hold the signature, the header's size in 32 bits and the header.
-// The packed marks begin on the next page.
+// A board with large tiles may have spare places, so its number of arrangements follows, in 32
+// bits. As a field of the header, that would change every other board's table too. The packed marks
+// begin on the next page.
 import bytes { Bytes }
 import crc
 import io
@@ -87,7 +89,8 @@ pub fn write<E>(board: Board, survey: Survey, add: fn([u8]) fails E) -> ProofOnl
   }
 
   header = bytes.encode(Header { board: board.description(), levels: survey.levels })
-  front = concat([signature, u32(header.size).le_bytes(), header])
+  var front = concat([signature, u32(header.size).le_bytes(), header])
+  if board.tiling.has_large_tiles { front.put_le32(u32(survey.arrangements)) }
   var output = Output { board_id: id_of(board) }
   output.add_section(front, add)
   spec first_page = output.page_count
@@ -164,6 +167,7 @@ fn Pages.payload(self, number: Size) -> List<u8> {
 pub type Table {
   pub readonly board: Board,
   pub readonly levels: List<Level>,
+  pub readonly arrangements: Size,
   pub readonly page_count: Size,
   header_pages: Size,
   pages: Pages,
@@ -239,7 +243,8 @@ pub fn Table.open(path: Path, take board: Board) -> Table {
 
   var front = pages.payload(0)
   header_end = header_at + Int(front.load_le32(signature.size))
-  header_pages = header_end.ceil_div(payload_size)
+  has_count = board.tiling.has_large_tiles
+  header_pages = (if has_count { header_end + 4 } else { header_end }).ceil_div(payload_size)
   for number in 1..header_pages { front.append(pages.payload(number)) }
   header = bytes.try_decode<Header>(front[header_at..header_end]) else fail BadTable.not_a_table
 
@@ -248,7 +253,8 @@ pub fn Table.open(path: Path, take board: Board) -> Table {
 
   page_count = header_pages + board.numbering.size().ceil_div(marks_per_page)
   if pages.file.size() != page_count * page_size { fail BadTable.wrong_size }
-  Table { board, levels: header.levels, page_count, header_pages, pages }
+  arrangements = if has_count { Int(front.load_le32(header_end)) } else { board.numbering.size() }
+  Table { board, levels: header.levels, arrangements, page_count, header_pages, pages }
 }
 
 pub fn Table.mark(edit self, place: Size) -> Mark {

@@ -29,6 +29,20 @@ test "every mark and level reads back" {
   for place in 0..40_320 { expect table.mark(place) == mark_at(survey.marks, place) }
 }
 
+test "the number of arrangements reads back, wherever on a page the header ends" {
+  // The label comes five times in the header, so these lengths take it across a page's end.
+  var page_counts = Set<Int>()
+  for length in 780..820 {
+    label = "A".repeat(length)
+    picture = "{label} {label}\n. .\n{label} = 1x2"
+    table = open_bytes(table_bytes(picture), picture)
+    expect (table.arrangements, table.board.numbering.size()) == (2, 3)
+    page_counts.add(table.page_count)
+  }
+
+  expect page_counts.keys() == [2, 3]
+}
+
 // If places or marks were laid out another way, old tables would pass their checks and mislead. So
 // if that's why this fails, change the version in the signature as well as the hash.
 test "a table's bytes are the same as in the first version" {
