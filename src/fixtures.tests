@@ -1,7 +1,7 @@
 // Tables for the tests of other modules, which have to provide a disk.
 import io
 import ./board { Board }
-import ./model
+import ./model { Rules }
 import ./numbering { Kind }
 import ./search { Survey }
 import ./table_file { Table }
@@ -12,8 +12,8 @@ pub fn saved_table(board: Board, survey: Survey) -> Table {
 }
 
 // The goal is in the model's form.
-pub fn table_for(goal: Str) -> Table {
-  board = Board.parse(model.board_file(goal))
+pub fn table_for(goal: Str, rules: Rules = Rules {}) -> Table {
+  board = Board.parse(model.board_file(goal, rules))
   saved_table(board, search.explore(board))
 }
 

@@ -7,6 +7,7 @@ import ./numbering { Position }
 import ./search { Level, examples_per_level }
 import ./solver
 import ./table_file { BadTable, Table }
+import ./tiling { gap }
 
 // With no more than this, a level's examples can always fill a sheet.
 pub type PuzzleCount = Int where 1 <= it <= examples_per_level
@@ -126,7 +127,29 @@ fn fresh_position(edit table: Table, distance: Size, taken: [Puzzle], edit rng: 
   if examples.size == level.count { return start }
 
   visited = solver.wander(edit table, start, distance, steps_per_puzzle(table.levels), edit rng)
-  rng.choice(visited.filter(position => is_fresh(position, taken))) else panic("the start is fresh")
+  found = rng.choice(visited.filter(position => is_fresh(position, taken)))
+    else panic("the start is fresh")
+  shuffled = shuffle_free_tiles(table.board, found, edit rng)
+  if is_fresh(shuffled, taken) { shuffled } else { found }
+}
+
+// With a goal line, no moves may lead from the examples to most of their level. But tiles of one
+// size that the goal leaves free can change places, and the distance stays the same.
+fn shuffle_free_tiles(board: Board, position: Position, edit rng: Rng) -> Position {
+  proved require board.is_arrangement(position)
+  claim board.is_arrangement(result)
+
+  placed = board.placed else return position
+  var pieces = board.tiling.pieces_of(position)
+  free = List
+    .filled_by(pieces.size, at => at)
+    .filter(at => pieces[at] != gap and not placed.has(pieces[at]))
+  groups = free.group_by(at => board.tiling.shapes[pieces[at]])
+  for _, group in groups {
+    for done, at in group { pieces.swap(at, group[rng.below(done + 1)]) }
+  }
+
+  board.tiling.lay_out(pieces) else panic("the tiles' sizes are in the same order")
 }
 
 fn is_fresh(position: Position, taken: [Puzzle]) -> Bool {

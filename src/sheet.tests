@@ -1,6 +1,6 @@
 import system { FakeDisk }
 import ./fixtures { in_model_form, saved_table, table_for }
-import ./model
+import ./model { Rules }
 import ./search
 
 with Fs, Disk, FileInfo, FileControl = FakeDisk.new()
@@ -13,9 +13,15 @@ fn suits(difficulty: Difficulty, distance: Int, hardest: Int) -> Bool {
   }
 }
 
-fn expect_fair_sheet(goal: Str, difficulty: Difficulty, count: PuzzleCount, seed: Int) {
-  var table = table_for(goal)
-  distances = model.distances(goal)
+fn expect_fair_sheet(
+  goal: Str,
+  difficulty: Difficulty,
+  count: PuzzleCount,
+  seed: Int,
+  rules: Rules = Rules {},
+) {
+  var table = table_for(goal, rules)
+  distances = model.distances(goal, rules)
   hardest = distances.values().max() else panic("the goal is always reached")
   puzzles = choose(edit table, difficulty, count, seed)
 
@@ -44,6 +50,11 @@ test "a sheet can have every position of a level, even the hardest" {
 
 test "a sheet can have most of a level that's larger than its examples" {
   expect_fair_sheet("BC###AD/AAA.AAE/AA###AA", :moves(32), 100, 1)
+}
+
+test "a sheet stays exact when the tiles that its goal leaves free change places" {
+  rules = Rules { sizes: Map.of_pairs([('H', (1, 2)), ('J', (1, 2))]), placed: ['1'] }
+  expect_fair_sheet("1HH/JJ2/3..", :moves(each(2, 5)), 100, 1, rules)
 }
 
 test "the seed decides a sheet from a large level too" {
@@ -75,8 +86,8 @@ fn expect_varied_year(edit table: Table, distance: Int) {
 }
 
 // Tries the middle and the last of the distances that have more positions than a sheet can.
-fn expect_varied_sheets(goal: Str) {
-  var table = table_for(goal)
+fn expect_varied_sheets(goal: Str, rules: Rules = Rules {}) {
+  var table = table_for(goal, rules)
   crowded = List
     .filled_by(table.levels.size, distance => distance)
     .filter(distance => table.levels[distance].count > 100)
@@ -101,6 +112,16 @@ test "they do on boards that are hard to get about, too" {
       "AA#AAA/AAAA##/#AAA.A/A#AKAA/AAAA#A/#AA.A#",  // K needs both gaps to leave its room.
     )
   )
+}
+
+test "they do where a goal line leaves many games that no moves join" {
+  set_time_limit(120s)
+  sizes = Map.of_pairs([('H', (1, 2)), ('J', (1, 2)), ('L', (1, 3))])
+  (goal, rules) = each(
+    ("123/4#5/67.", Rules { placed: ['1'] }),           // Tiles keep their order round a ring.
+    ("1HHJJLLL234..", Rules { sizes, placed: ['1'] }),  // They do in a corridor too.
+  )
+  expect_varied_sheets(goal, rules)
 }
 
 test "a header whose example is too easy, or can't be solved, gives no sheet" {
