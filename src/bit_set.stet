@@ -19,6 +19,12 @@ pub inline fn bit_at(word: u64, at: Size) -> Bool {
   (word >> at) & 1 == 1
 }
 
+pub inline fn overlap(a: u64, b: u64) -> Bool {
+  claim result == any bit in 0..64 { has_bit(a, bit) and has_bit(b, bit) }
+
+  a & b != 0
+}
+
 pub inline fn with_bit(word: u64, at: Size, is_set: Bool) -> u64 {
   claim every bit in 0..64 {
     has_bit(result, bit) == if bit == at { is_set } else { has_bit(word, bit) }

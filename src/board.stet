@@ -3,7 +3,9 @@
 // that only some have to be as pictured.
 import unicode
 import ./counting { has_more_arrangements }
-import ./numbering { Kind, Numbering, Position, max_arrangements, max_kinds, max_squares }
+import ./numbering {
+  Kind, Numbering, Position, max_arrangements, max_kinds, max_squares, same_pieces,
+}
 import ./rules { Line, Rules }
 import ./tiling { Shape, Spot, Tiling, gap, one_square }
 
@@ -234,8 +236,9 @@ pub fn Board.place_of(self, position: [Kind]) -> Int {
   proved require @is_arrangement(position)
   claim result == @place(position) and 0 <= result < @numbering.size()
 
-  if not @tiling.has_large_tiles { return @numbering.place_of(position) }
-  @numbering.place_of(@tiling.pieces_of(position))
+  if @tiling.has_large_tiles { return @numbering.place_of(@tiling.pieces_of(position)) }
+  proof tiling.single_squares_lie_anywhere(@tiling, position)
+  @numbering.place_of(position)
 }
 
 // The place mustn't be a spare one.
@@ -243,6 +246,24 @@ pub fn Board.position_at(self, place: Int) -> Position {
   claim @is_arrangement(result) and @place(result) == place
 
   @tiling.lay_out(@numbering.position_at(place)) else panic("the place is an arrangement's")
+}
+
+// With the claims above, these say that each way to lay the tiles has a place of its own.
+pub proof fn every_way_to_lay_is_arrangement(board: Board, position: [Kind]) {
+  require board.tiling.allows(position), same_pieces(position, board.goal)
+  claim board.is_arrangement(position)
+
+  tiling.same_tiles_make_same_pieces(board.tiling, position, board.goal)
+}
+
+pub proof fn no_arrangements_share_a_place(board: Board, a: [Kind], b: [Kind]) {
+  require board.is_arrangement(a), board.is_arrangement(b)
+  claim if board.place(a) == board.place(b) { a == b }
+
+  numbering.place_stands_for_position(board.numbering, board.tiling.pieces(a))
+  numbering.place_stands_for_position(board.numbering, board.tiling.pieces(b))
+  tiling.pieces_decide_position(board.tiling, a)
+  tiling.pieces_decide_position(board.tiling, b)
 }
 
 // Every tile that has to be in place is as it's pictured.
@@ -374,11 +395,17 @@ fn Board.arrangement_showing(self, squares: [Text]) -> Position {
   }
 
   pieces = divided.map(label => kind_of(@labels, label))
+  check_counts(pieces, @tiling.pieces_of(@goal), @labels)
+  @tiling.lay_out(pieces) else panic("the position was divided into these pieces")
+}
+
+fn check_counts(pieces: [Kind], pictured: [Kind], labels: [Text]) {
+  claim succeeds == same_pieces(pieces, pictured)
+
   for kind in 0..max_kinds {
     found = pieces.count(piece => piece == kind)
-    expected = @tiling.pieces_of(@goal).count(piece => piece == kind)
-    if found != expected { fail BadPosition.wrong_count(@labels[kind], found, expected) }
+    expected = pictured.count(piece => piece == kind)
+    prove found == pieces.count_of(kind) and expected == pictured.count_of(kind)
+    if found != expected { fail BadPosition.wrong_count(labels[kind], found, expected) }
   }
-
-  @tiling.lay_out(pieces) else panic("the position was divided into these pieces")
 }

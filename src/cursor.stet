@@ -23,7 +23,10 @@ pub spec fn swapped(position: [Kind], a: Int, b: Int) -> [Kind] {
   position.with_item_at(a, position[b]).with_item_at(b, position[a])
 }
 
-pub fn Cursor.position(self) -> [Kind] { @kinds[..@squares] }
+pub spec fn Cursor.position(self) -> [Kind] { @kinds[..@squares] }
+
+// The same, for code to call.
+pub fn Cursor.pieces(self) -> [Kind] { @kinds[..@squares] }
 
 // The cursor's sums and gaps are right for its position, which is one that the numbering covers.
 pub spec fn Cursor.fits(self, numbering: Numbering) -> Bool {

@@ -30,6 +30,31 @@ pub spec fn slid(position: [Kind], move: Move) -> [Kind] {
   position.with_item_at(move.to, position[move.from]).with_item_at(move.from, gap)
 }
 
+// The same rule, as a player would put it.
+pub proof fn legal_move_enters_only_gaps(board: Board, position: [Kind], move: Move) {
+  require board.tiling.allows(position), move.from < position.size, move.to < position.size
+  claim is_legal(board, position, move)
+    == (position[move.from] != gap
+      and are_adjacent(board.tiling.spots[move.from], board.tiling.spots[move.to])
+      and board.tiling.enters_only_gaps(position, move.from, move.to))
+
+  if position[move.from] != gap and move.from != move.to {
+    tiling.room_keeps_tiles_apart(board.tiling, position, move.from, move.to)
+  }
+}
+
+// No move loses a tile, or puts one over a wall, the edge or another tile.
+pub proof fn move_leads_to_arrangement(board: Board, position: [Kind], move: Move) {
+  about is_legal(board, position, move)
+  claim if board.is_arrangement(position) and is_legal(board, position, move) {
+    board.is_arrangement(slid(position, move))
+  }
+
+  if is_legal(board, position, move) {
+    tiling.same_tiles_make_same_pieces(board.tiling, position, slid(position, move))
+  }
+}
+
 pub fn legal_moves(board: Board, position: [Kind]) -> List<Move> {
   proved require board.tiling.allows(position)
   claim every move: Move { result.has(move) == is_legal(board, position, move) }
@@ -43,6 +68,7 @@ pub fn legal_moves(board: Board, position: [Kind]) -> List<Move> {
         found.has(move) == (is_legal(board, position, move) and (move.to, move.from) < (to, from))
       }
 
+      proof legal_move_enters_only_gaps(board, position, Move { from, to })
       if position[from] != gap
           and are_adjacent(board.tiling.spots[from], board.tiling.spots[to])
           and board.tiling.has_room(position, covered, from, to) {

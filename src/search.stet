@@ -82,22 +82,49 @@ fn visit_solved(
   edit frontier: BitSet,
   strip_size: Size,
 ) -> Census {
+  proved require strip_size > 0, is_marked_to(board, packed, -1)
+  proved require every place: Int { not has_member(frontier.words, place) }
+  claim is_marked_to(board, packed, 0) and is_level(board, frontier.words, 0)
+  claim every place: Int { result.solved > 0 or not has_member(frontier.words, place) }
+
   if board.placed is none and not board.tiling.has_large_tiles {
     visit(edit packed, edit frontier, board.place_of(board.goal), 0)
+    proof place_gives_position(board, board.goal)
+    prove every place: Int { is_at(board, place, 0) == (place == board.place(board.goal)) }
     return Census { arrangements: board.numbering.size(), solved: 1 }
   }
 
   var census = Census { arrangements: 0, solved: 0 }, start: Size = 0
   while start < board.numbering.size() {
+    invariant is_partly_marked(board, packed, frontier.words, 0)
+    invariant has_solved_places(board, frontier.words, start)
+    invariant every place: Int { census.solved > 0 or not has_member(frontier.words, place) }
+
     end = min(start + strips_per_batch * strip_size, board.numbering.size())
     scans = parallel.filled_by((end - start).ceil_div(strip_size), strip => {
       first = start + strip * strip_size
       scan_places(board, first, min(first + strip_size, end))
     })
 
-    for scan in scans {
+    for strip, scan in scans {
+      invariant is_partly_marked(board, packed, frontier.words, 0)
+      invariant has_solved_places(board, frontier.words, min(start + strip * strip_size, end))
+      invariant every place: Int { census.solved > 0 or not has_member(frontier.words, place) }
+
+      spec (packed_before, frontier_before) = (packed, frontier.words)
       census.arrangements += scan.arrangements
       census.solved += visit_unmarked(edit packed, edit frontier, scan.solved, 0)
+      spec first = start + strip * strip_size
+      proof strip_is_visited(
+        board,
+        first,
+        min(first + strip_size, end),
+        scan.solved,
+        packed_before,
+        frontier_before,
+        packed,
+        frontier.words,
+      )
     }
 
     start = end
@@ -109,10 +136,17 @@ fn visit_solved(
 data Scan { arrangements: Size, solved: List<u32> }
 
 fn scan_places(board: Board, first: Size, end: Size) -> Scan {
+  claim are_solved_places(board, first, end, result.solved)
+
   var arrangements: Size = 0, solved = List<u32>(), cursor = board.numbering.cursor()
   for place in first..end {
+    invariant cursor.fits(board.numbering) and are_solved_places(board, first, place, solved)
+
     cursor.seek(board.numbering, place)
-    position = board.tiling.lay_out(cursor.position()) else continue
+    proof numbering.cursor_is_at_arrangement(cursor, board.numbering)
+    proof pieces_show_if_solved(board, cursor.position())
+    position = board.tiling.lay_out(cursor.pieces()) else continue
+    proof tiling.pieces_decide_position(board.tiling, position)
     arrangements += 1
     if board.meets_goal(position) { solved.push(u32(place)) }
   }
@@ -264,7 +298,8 @@ fn unmarked_neighbors(
 
       cursor.seek(board.numbering, 64 * word + bit)
       if board.tiling.has_large_tiles {
-        add_slides(edit found, board, links, packed, cursor.position())
+        proof numbering.cursor_is_at_arrangement(cursor, board.numbering)
+        add_slides(edit found, board, links, packed, cursor.pieces())
       } else {
         add_neighbors(edit found, board, links, packed, cursor)
       }
@@ -306,16 +341,40 @@ fn Links.of(board: Board) -> Links {
 
 // Adds the unmarked places that are a move away from that of these pieces, whatever their sizes.
 fn add_slides(edit found: List<u32>, board: Board, links: Links, packed: [u8], pieces: [Kind]) {
+  proved require links.fits(board), board.numbering.covers(pieces)
+  claim (old found).is_prefix_of(found)
+  claim every at in (old found).size..found.size {
+    is_step(board, board.numbering.place(pieces), found[at])
+  }
+
+  claim has_neighbors_of(board, packed, board.numbering.place(pieces), found)
+
   position = board.tiling.lay_out(pieces) else panic("the frontier has no spare place")
   covered = board.tiling.covered_squares(position)
   for from, kind in position {
+    invariant every a in 0..from {
+      every b in 0..64 { is_slide_handled(board, position, packed, found, a, b) }
+    }
+
     if kind == gap { continue }
     for to in Bits { left: links.adjacent[from] } {
+      invariant every b in 0..64 {
+        if has_bit(_rest.left, b) {
+          touch(board, from, b)
+        } else {
+          is_slide_handled(board, position, packed, found, from, b)
+        }
+      }
+
       if not board.tiling.has_room(position, covered, from, to) { continue }
+      proof moves.legal_move_enters_only_gaps(board, position, Move { from, to })
       place = board.place_of(after_move(position, Move { from, to }))
+      proof slide_is_step(board, position, from, to)
       if mark_at(packed, place) == unreachable { found.push(u32(place)) }
     }
   }
+
+  proof steps_are_slides(board, position, packed, found)
 }
 
 // The same from the cursor's place, and much quicker, if every tile is one square. A move then just
@@ -327,17 +386,17 @@ inline fn add_neighbors(
   packed: [u8],
   cursor: Cursor,
 ) {
-  proved require links.fits(board), cursor.fits(board.numbering)
+  proved require links.fits(board), cursor.fits(board.numbering), not board.tiling.has_large_tiles
   claim (old found).is_prefix_of(found)
   claim every at in (old found).size..found.size {
-    is_step(board, board.place(cursor.position()), found[at])
+    is_step(board, board.numbering.place(cursor.position()), found[at])
   }
 
-  claim has_neighbors_of(board, packed, board.place(cursor.position()), found)
+  claim has_neighbors_of(board, packed, board.numbering.place(cursor.position()), found)
 
   spec position = cursor.position()
   proof numbering.cursor_is_at_arrangement(cursor, board.numbering)
-  proof place_gives_position(board, position)
+  proof single_squares_are_pieces(board, position)
   few = if links.has_fewer_gaps_than_tiles { cursor.gaps } else { links.squares & ~cursor.gaps }
   prove every at in 0..64 {
     has_bit(few, at)

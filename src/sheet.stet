@@ -65,6 +65,10 @@ pub fn choose(
 ) -> List<Puzzle> {
   claim table.follows(old table)
   claim if succeeds { are_different(result) }
+  claim if succeeds {
+    every puzzle in result { solves(table.board, puzzle.position, puzzle.solution) }
+  }
+
   claim if succeeds and table.is_truthful() { are_exact(table.board, result) }
   claim if succeeds {
     every puzzle in result {

@@ -192,9 +192,14 @@ pub fn wander(
   var position = copy start, here: Int = distance, barred: Move? = none
   var visited = Set.of([start])
   for _ in 0..steps {
+    invariant table.follows(old table) and table.board.is_arrangement(position)
+    invariant if barred is some(move) { is_legal(table.board, position, move) }
+    invariant every found in visited { table.board.is_arrangement(found) }
+
     // Going straight back, or trying a move again, would get it nowhere in a long corridor.
     options = legal_moves(table.board, position).filter(move => move != barred)
     move = rng.choice(options) else barred else fail BadTable.inconsistent
+    proof distances.move_can_be_undone(table.board, position, move)
     next = after_move(position, move)
     there = neighbor_distance(here, mark_of(edit table, next))
 

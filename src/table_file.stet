@@ -104,7 +104,7 @@ pub fn write<E>(board: Board, survey: Survey, add: fn([u8]) fails E) -> ProofOnl
   prove every position: Position {
     if board.is_arrangement(position) { 0 <= board.place(position) < board.numbering.size() }
   } by {
-    numbering.place_stands_for_position(board.numbering, position)
+    numbering.place_stands_for_position(board.numbering, board.tiling.pieces(position))
   }
 
   output.written

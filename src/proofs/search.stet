@@ -2,18 +2,31 @@ part of search
 
 // The game, in terms of places.
 
+// The place is an arrangement's, and not a spare one.
+spec fn is_used(board: Board, place: Int) -> Bool {
+  opaque
+
+  claim if result { 0 <= place < board.numbering.size() }
+
+  0 <= place < board.numbering.size() and board.tiling.can_lay(board.numbering.arrangement(place))
+}
+
 spec fn arrangement(board: Board, place: Int) -> [Kind] {
   opaque
 
   claim board.is_arrangement(result)
-  claim if 0 <= place < board.numbering.size() { board.place(result) == place }
+  claim if is_used(board, place) { board.place(result) == place }
 
-  if 0 <= place < board.numbering.size() { board.numbering.arrangement(place) } else { board.goal }
+  if is_used(board, place) {
+    board.tiling.laid(board.numbering.arrangement(place))
+  } else {
+    board.goal
+  }
 }
 
 spec fn is_at(board: Board, place: Int, distance: Int) -> Bool {
   opaque
-  0 <= place < board.numbering.size() and takes(board, arrangement(board, place), distance)
+  is_used(board, place) and takes(board, arrangement(board, place), distance)
 }
 
 // One move leads from the one place to the other.
@@ -35,16 +48,15 @@ spec fn mark_within(board: Board, place: Int, distance: Int) -> Int {
 
 proof fn place_gives_position(board: Board, position: [Kind]) {
   require board.is_arrangement(position)
-  claim 0 <= board.place(position) < board.numbering.size()
+  claim is_used(board, board.place(position))
   claim arrangement(board, board.place(position)) == position
-  claim position.size == board.tiling.spots.size
 
-  numbering.place_stands_for_position(board.numbering, position)
-  numbering.all_are_as_long(board.numbering, position, board.goal)
+  numbering.place_stands_for_position(board.numbering, board.tiling.pieces(position))
+  tiling.pieces_decide_position(board.tiling, position)
 }
 
 proof fn what_mark_within_means(board: Board, place: Int, distance: Int) {
-  require 0 <= place < board.numbering.size(), distance <= 1 << 56
+  require is_used(board, place), distance <= 1 << 56
   decreases distance + 1
   claim (mark_within(board, place, distance) == unreachable)
     == not is_within(board, arrangement(board, place), distance)
@@ -64,13 +76,13 @@ proof fn what_mark_within_means(board: Board, place: Int, distance: Int) {
 
 proof fn unmarked_neighbor_is_next(board: Board, from: Int, to: Int, distance: Size) {
   require is_at(board, from, distance - 1), is_step(board, from, to)
-  claim 0 <= to < board.numbering.size()
+  claim is_used(board, to)
   claim is_at(board, to, distance) or mark_within(board, to, distance - 1) != unreachable
 
   position = arrangement(board, from)
   prove every move: Move {
     if is_legal(board, position, move) and board.place(slid(position, move)) == to {
-      0 <= to < board.numbering.size() and is_within(board, arrangement(board, to), distance)
+      is_used(board, to) and is_within(board, arrangement(board, to), distance)
     }
   } by {
     distances.move_can_be_undone(board, position, move)
@@ -101,6 +113,45 @@ proof fn next_is_unmarked_neighbor(board: Board, to: Int, distance: Size) {
     distances.move_can_be_undone(board, position, move)
     place_gives_position(board, slid(position, move))
   }
+}
+
+// Finding the solved places.
+
+spec fn are_solved_places(board: Board, first: Int, end: Int, found: [u32]) -> Bool {
+  every place: Int {
+    has_found(found, place) == (first <= place < end and is_at(board, place, 0))
+  }
+}
+
+spec fn has_solved_places(board: Board, frontier: [u64], end: Int) -> Bool {
+  every place in 0..end {
+    if is_at(board, place, 0) { has_member(frontier, place) }
+  }
+}
+
+proof fn pieces_show_if_solved(board: Board, pieces: [Kind]) {
+  require board.numbering.covers(pieces)
+  claim is_at(board, board.numbering.place(pieces), 0)
+    == (board.tiling.can_lay(pieces) and board.is_solved(board.tiling.laid(pieces)))
+
+  numbering.place_stands_for_position(board.numbering, pieces)
+}
+
+proof fn strip_is_visited(
+  board: Board,
+  first: Int,
+  end: Int,
+  found: [u32],
+  packed_before: [u8],
+  frontier_before: [u64],
+  packed: [u8],
+  frontier: [u64],
+) {
+  require are_solved_places(board, first, end, found),
+    has_solved_places(board, frontier_before, first)
+  require is_partly_marked(board, packed_before, frontier_before, 0)
+  require has_visited(found, 0, packed_before, frontier_before, packed, frontier)
+  claim is_partly_marked(board, packed, frontier, 0) and has_solved_places(board, frontier, end)
 }
 
 // Finding one position's neighbors.
@@ -147,13 +198,73 @@ spec fn has_neighbors_of(board: Board, packed: [u8], from: Int, found: [u32]) ->
   }
 }
 
+spec fn can_slide(board: Board, position: [Kind], from: Int, to: Int) -> Bool {
+  position.size == board.tiling.spots.size
+    and touch(board, from, to)
+    and position[from] != gap
+    and board.tiling.enters_only_gaps(position, from, to)
+}
+
+spec fn is_slide_handled(
+  board: Board,
+  position: [Kind],
+  packed: [u8],
+  found: [u32],
+  from: Int,
+  to: Int,
+) -> Bool {
+  not can_slide(board, position, from, to)
+    or is_handled(packed, found, exchanged(board, position, from, to))
+}
+
+proof fn slide_is_step(board: Board, position: [Kind], from: Size, to: Size) {
+  require board.is_arrangement(position), is_legal(board, position, Move { from, to })
+  claim exchanged(board, position, from, to) == board.place(slid(position, Move { from, to }))
+  claim is_step(board, board.place(position), exchanged(board, position, from, to))
+
+  place_gives_position(board, position)
+  prove slid(position, Move { from, to }) == swapped(position, min(from, to), max(from, to))
+}
+
+proof fn steps_are_slides(board: Board, position: [Kind], packed: [u8], found: [u32]) {
+  require board.is_arrangement(position)
+  require every a in 0..position.size {
+    every b in 0..64 { is_slide_handled(board, position, packed, found, a, b) }
+  }
+
+  claim has_neighbors_of(board, packed, board.place(position), found)
+
+  place_gives_position(board, position)
+  prove every move: Move {
+    if is_legal(board, position, move) {
+      is_handled(packed, found, board.place(slid(position, move)))
+    }
+  } by {
+    moves.legal_move_enters_only_gaps(board, position, move)
+    slide_is_step(board, position, move.from, move.to)
+    prove is_slide_handled(board, position, packed, found, move.from, move.to)
+  }
+}
+
+proof fn single_squares_are_pieces(board: Board, position: [Kind]) {
+  require not board.tiling.has_large_tiles, board.numbering.covers(position)
+  claim board.is_arrangement(position) and board.place(position) == board.numbering.place(position)
+
+  tiling.single_squares_lie_anywhere(board.tiling, position)
+  tiling.single_squares_lie_anywhere(board.tiling, board.goal)
+  numbering.all_are_as_long(board.numbering, position, board.goal)
+}
+
 proof fn exchange_is_step(board: Board, position: [Kind], a: Size, b: Size) {
   require board.is_arrangement(position), can_exchange(board, position, a, b)
-  claim exchanged(board, position, a, b) == board.place(swapped(position, min(a, b), max(a, b)))
+  require not board.tiling.has_large_tiles
+  claim exchanged(board, position, a, b)
+    == board.numbering.place(swapped(position, min(a, b), max(a, b)))
   claim is_step(board, board.place(position), exchanged(board, position, a, b))
 
   place_gives_position(board, position)
   move = if position[a] == gap { Move { from: b, to: a } } else { Move { from: a, to: b } }
+  tiling.single_squares_lie_anywhere(board.tiling, slid(position, move))
   prove is_legal(board, position, move)
     and slid(position, move) == swapped(position, min(a, b), max(a, b))
 }
