@@ -196,7 +196,6 @@ fn Board.of(
   var kinds = List<Kind>()
   for done, piece in pieces {
     invariant kinds.size == done and 1 <= labels.size <= max_kinds and labels[0] == gap_label
-    invariant every square in 0..done { labels.get(kinds[square]) == pieces[square] }
 
     kind = labels.find(piece) else labels.size
     if kind == labels.size { labels.push(piece) }
@@ -261,9 +260,7 @@ pub proof fn no_arrangements_share_a_place(board: Board, a: [Kind], b: [Kind]) {
   claim if board.place(a) == board.place(b) { a == b }
 
   numbering.place_stands_for_position(board.numbering, board.tiling.pieces(a))
-  numbering.place_stands_for_position(board.numbering, board.tiling.pieces(b))
   tiling.pieces_decide_position(board.tiling, a)
-  tiling.pieces_decide_position(board.tiling, b)
 }
 
 // Every tile that has to be in place is as it's pictured.

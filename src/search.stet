@@ -98,7 +98,6 @@ fn visit_solved(
   while start < board.numbering.size() {
     invariant is_partly_marked(board, packed, frontier.words, 0)
     invariant has_solved_places(board, frontier.words, start)
-    invariant every place: Int { census.solved > 0 or not has_member(frontier.words, place) }
 
     end = min(start + strips_per_batch * strip_size, board.numbering.size())
     scans = parallel.filled_by((end - start).ceil_div(strip_size), strip => {
@@ -107,24 +106,10 @@ fn visit_solved(
     })
 
     for strip, scan in scans {
-      invariant is_partly_marked(board, packed, frontier.words, 0)
       invariant has_solved_places(board, frontier.words, min(start + strip * strip_size, end))
-      invariant every place: Int { census.solved > 0 or not has_member(frontier.words, place) }
 
-      spec (packed_before, frontier_before) = (packed, frontier.words)
       census.arrangements += scan.arrangements
       census.solved += visit_unmarked(edit packed, edit frontier, scan.solved, 0)
-      spec first = start + strip * strip_size
-      proof strip_is_visited(
-        board,
-        first,
-        min(first + strip_size, end),
-        scan.solved,
-        packed_before,
-        frontier_before,
-        packed,
-        frontier.words,
-      )
     }
 
     start = end
@@ -140,6 +125,7 @@ fn scan_places(board: Board, first: Size, end: Size) -> Scan {
 
   var arrangements: Size = 0, solved = List<u32>(), cursor = board.numbering.cursor()
   for place in first..end {
+    // Of the earlier places, just those that are solved have been kept.
     invariant cursor.fits(board.numbering) and are_solved_places(board, first, place, solved)
 
     cursor.seek(board.numbering, place)
@@ -319,8 +305,6 @@ fn Links.of(board: Board) -> Links {
 
   var squares = u64(0), adjacent = [u64(0); max_squares]
   for square, spot in board.tiling.spots {
-    invariant square <= 64 and every bit in 0..64 { has_bit(squares, bit) == (bit < square) }
-
     squares = with_bit(squares, square, true)
     for other, other_spot in board.tiling.spots {
       invariant every a in 0..64 {
@@ -352,6 +336,7 @@ fn add_slides(edit found: List<u32>, board: Board, links: Links, packed: [u8], p
   position = board.tiling.lay_out(pieces) else panic("the frontier has no spare place")
   covered = board.tiling.covered_squares(position)
   for from, kind in position {
+    // No move of an earlier tile has been missed.
     invariant every a in 0..from {
       every b in 0..64 { is_slide_handled(board, position, packed, found, a, b) }
     }

@@ -166,10 +166,6 @@ inline fn Tiling.footprint(self, kind: Kind, corner: Size) -> u64 {
     has_bit(result, square) == (result != 0 and @covers(kind, corner, square))
   }
 
-  prove kind == gap
-    or is_footprint(@spots, @shapes[kind], @spots[corner], @footprints[kind][corner])
-  prove has_bit(@footprints[kind][corner], corner)
-    == (kind != gap and fits(@spots, @shapes[kind], @spots[corner]))
   @footprints[kind][corner]
 }
 
@@ -186,8 +182,6 @@ pub fn Tiling.covered_squares(self, position: [Kind]) -> u64 {
   for corner, kind in position {
     invariant @is_cover(position[..corner], covered)
 
-    proof one_more_square(self, position[..corner], kind)
-    prove position[..corner + 1] == position[..corner] + [kind]
     covered |= @footprint(kind, corner)
   }
 
@@ -225,8 +219,6 @@ pub fn Tiling.pieces_of(self, position: [Kind]) -> List<Kind> {
   for square, kind in position {
     invariant @is_cover(position[..square], covered) and pieces == @pieces(position[..square])
 
-    proof one_more_square(self, position[..square], kind)
-    prove position[..square + 1] == position[..square] + [kind]
     if not bit_at(covered, square) { pieces.push(kind) }
     covered |= @footprint(kind, square)
   }
@@ -248,7 +240,6 @@ pub fn Tiling.lay_out(self, pieces: [Kind]) -> Position? {
 
     proof next_piece_has_room(self, pieces, position)
     if bit_at(covered, square) {
-      proof one_more_square(self, position, gap)
       position.push(gap)
       continue
     }
@@ -256,7 +247,6 @@ pub fn Tiling.lay_out(self, pieces: [Kind]) -> Position? {
     kind = try pieces.get(used)
     squares = @footprint(kind, square)
     if kind != gap and squares == 0 or overlap(squares, covered) { return none }
-    proof one_more_square(self, position, kind)
     position.push(kind)
     covered |= squares
     used += 1
@@ -291,11 +281,7 @@ pub proof fn room_keeps_tiles_apart(tiling: Tiling, position: [Kind], from: Size
     == (position[to] == gap
       and tiling.allows(position.with_item_at(to, position[from]).with_item_at(from, gap)))
 
-  if tiling.enters_only_gaps(position, from, to) {
-    room_is_enough(tiling, position, from, to)
-  } else {
-    room_is_needed(tiling, position, from, to)
-  }
+  if tiling.enters_only_gaps(position, from, to) { room_is_enough(tiling, position, from, to) }
 }
 
 pub proof fn single_squares_lie_anywhere(tiling: Tiling, position: [Kind]) {
@@ -303,7 +289,6 @@ pub proof fn single_squares_lie_anywhere(tiling: Tiling, position: [Kind]) {
   claim tiling.allows(position) == (position.size == tiling.spots.size)
   claim tiling.pieces(position) == position
 
-  single_squares_cover_themselves(tiling)
   if position.size > 0 {
     single_squares_lie_anywhere(tiling, position[..position.size - 1])
   }

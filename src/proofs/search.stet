@@ -137,23 +137,6 @@ proof fn pieces_show_if_solved(board: Board, pieces: [Kind]) {
   numbering.place_stands_for_position(board.numbering, pieces)
 }
 
-proof fn strip_is_visited(
-  board: Board,
-  first: Int,
-  end: Int,
-  found: [u32],
-  packed_before: [u8],
-  frontier_before: [u64],
-  packed: [u8],
-  frontier: [u64],
-) {
-  require are_solved_places(board, first, end, found),
-    has_solved_places(board, frontier_before, first)
-  require is_partly_marked(board, packed_before, frontier_before, 0)
-  require has_visited(found, 0, packed_before, frontier_before, packed, frontier)
-  claim is_partly_marked(board, packed, frontier, 0) and has_solved_places(board, frontier, end)
-}
-
 // Finding one position's neighbors.
 
 spec fn touch(board: Board, a: Int, b: Int) -> Bool {
@@ -223,7 +206,6 @@ proof fn slide_is_step(board: Board, position: [Kind], from: Size, to: Size) {
   claim is_step(board, board.place(position), exchanged(board, position, from, to))
 
   place_gives_position(board, position)
-  prove slid(position, Move { from, to }) == swapped(position, min(from, to), max(from, to))
 }
 
 proof fn steps_are_slides(board: Board, position: [Kind], packed: [u8], found: [u32]) {

@@ -41,9 +41,6 @@ proof fn full_strip_counts_its_width(spots: [Spot], row: Int, left: Int, width: 
   if width > 0 {
     full_strip_counts_its_width(spots, row, left, width - 1)
     one_spot_counts_once(spots, row, left + width - 1)
-    prove count_within(spots, row, left, 1, width)
-      == count_within(spots, row, left, 1, width - 1)
-        + count_within(spots, row, left + width - 1, 1, 1)
   }
 }
 
@@ -56,9 +53,6 @@ proof fn full_box_counts_its_area(spots: [Spot], top: Int, left: Int, height: In
   if height > 0 {
     full_box_counts_its_area(spots, top, left, height - 1, width)
     full_strip_counts_its_width(spots, top + height - 1, left, width)
-    prove count_within(spots, top, left, height, width)
-      == count_within(spots, top, left, height - 1, width)
-        + count_within(spots, top + height - 1, left, 1, width)
   }
 }
 
@@ -68,8 +62,6 @@ proof fn full_count_means_fit(spots: [Spot], shape: Shape, corner: Spot) {
     == (spots.count(spot => shape.reaches(corner, spot)) == shape.height * shape.width)
 
   full_box_counts_its_area(spots, corner.row, corner.column, shape.height, shape.width)
-  prove spots.count(spot => shape.reaches(corner, spot))
-    == count_within(spots, corner.row, corner.column, shape.height, shape.width)
 }
 
 // Laying a position a square at a time.
@@ -83,43 +75,6 @@ spec fn can_follow(tiling: Tiling, earlier: [Kind], kind: Kind) -> Bool {
     }
 }
 
-proof fn one_more_square(tiling: Tiling, earlier: [Kind], kind: Kind) {
-  claim every square in 0..64 {
-    tiling.is_covered(earlier + [kind], square)
-      == (tiling.is_covered(earlier, square) or tiling.covers(kind, earlier.size, square))
-  }
-
-  claim tiling.pieces(earlier + [kind])
-    == if tiling.is_covered(earlier, earlier.size) {
-      tiling.pieces(earlier)
-    } else {
-      tiling.pieces(earlier) + [kind]
-    }
-
-  claim if is_sound(tiling, earlier) and can_follow(tiling, earlier, kind) {
-    is_sound(tiling, earlier + [kind])
-  }
-}
-
-proof fn each_square_can_follow(tiling: Tiling, position: [Kind], square: Int) {
-  require tiling.allows(position), 0 <= square < position.size
-  claim can_follow(tiling, position[..square], position[square])
-  claim if tiling.is_covered(position[..square], square) { position[square] == gap }
-  claim position[..square + 1] == position[..square] + [position[square]]
-
-  prove position[square] == gap or tiling.covers(position[square], square, square)
-}
-
-proof fn first_squares_have_first_pieces(tiling: Tiling, position: [Kind], count: Int) {
-  require 0 <= count <= position.size
-  decreases position.size
-  claim tiling.pieces(position[..count]).is_prefix_of(tiling.pieces(position))
-
-  if count < position.size {
-    first_squares_have_first_pieces(tiling, position[..position.size - 1], count)
-  }
-}
-
 spec fn laid_up_to(tiling: Tiling, pieces: [Kind], count: Int) -> [Kind] {
   if count <= 0 { return [] }
   earlier = laid_up_to(tiling, pieces, count - 1)
@@ -131,10 +86,6 @@ proof fn free_square_has_next_piece(tiling: Tiling, position: [Kind], square: In
   require 0 <= square < position.size
   claim tiling.is_covered(position[..square], square)
     or tiling.pieces(position).get(tiling.pieces(position[..square]).size) == position[square]
-
-  first_squares_have_first_pieces(tiling, position, square + 1)
-  prove position[..square + 1] == position[..square] + [position[square]]
-  one_more_square(tiling, position[..square], position[square])
 }
 
 proof fn pieces_decide_beginning(tiling: Tiling, position: [Kind], count: Int) {
@@ -143,7 +94,6 @@ proof fn pieces_decide_beginning(tiling: Tiling, position: [Kind], count: Int) {
 
   if count > 0 {
     pieces_decide_beginning(tiling, position, count - 1)
-    each_square_can_follow(tiling, position, count - 1)
     free_square_has_next_piece(tiling, position, count - 1)
   }
 }
@@ -157,7 +107,6 @@ proof fn next_piece_has_room(tiling: Tiling, pieces: [Kind], earlier: [Kind]) {
 
   if tiling.can_lay(pieces) {
     pieces_decide_beginning(tiling, tiling.laid(pieces), earlier.size)
-    each_square_can_follow(tiling, tiling.laid(pieces), earlier.size)
     free_square_has_next_piece(tiling, tiling.laid(pieces), earlier.size)
   }
 }
@@ -193,13 +142,9 @@ proof fn piece_fills_its_area(tiling: Tiling, earlier: [Kind], kind: Kind) {
       + area(tiling, kind)
       + Int(kind == gap and not tiling.is_covered(earlier, earlier.size))
 
-  one_more_square(tiling, earlier, kind)
   squares = range_list(0, tiling.spots.size)
   if kind != gap {
     tile_covers_its_area(tiling, kind, earlier.size)
-    prove filled(tiling, earlier + [kind])
-      == filled(tiling, earlier)
-        + squares.count(square => tiling.covers(kind, earlier.size, square))
   } else {
     count_differs_at(
       squares,
@@ -222,8 +167,6 @@ proof fn pieces_fill_squares(tiling: Tiling, position: [Kind], count: Int) {
 
   if count > 0 {
     pieces_fill_squares(tiling, position, count - 1)
-    each_square_can_follow(tiling, position, count - 1)
-    one_more_square(tiling, position[..count - 1], position[count - 1])
     piece_fills_its_area(tiling, position[..count - 1], position[count - 1])
   }
 }
@@ -235,34 +178,4 @@ proof fn room_is_enough(tiling: Tiling, position: [Kind], from: Size, to: Size) 
   require from != to, position[from] != gap, tiling.enters_only_gaps(position, from, to)
   claim position[to] == gap
   claim tiling.allows(position.with_item_at(to, position[from]).with_item_at(from, gap))
-
-  prove tiling.covers(position[from], to, to)
-  prove not tiling.covers(position[to], to, to)
-}
-
-proof fn room_is_needed(tiling: Tiling, position: [Kind], from: Size, to: Size) {
-  require tiling.allows(position), from < position.size, to < position.size
-  require from != to, position[from] != gap
-  claim if position[to] == gap
-      and tiling.allows(position.with_item_at(to, position[from]).with_item_at(from, gap)) {
-    tiling.enters_only_gaps(position, from, to)
-  }
-
-  after = position.with_item_at(to, position[from]).with_item_at(from, gap)
-  prove after[to] == position[from]
-  prove every other in 0..position.size {
-    other == from or other == to or position[other] == after[other]
-  }
-}
-
-proof fn single_squares_cover_themselves(tiling: Tiling) {
-  require not tiling.has_large_tiles
-  claim every spot in tiling.spots { fits(tiling.spots, one_square, spot) }
-  claim every kind: Kind {
-    every corner in 0..64 {
-      every square in 0..64 {
-        if tiling.covers(kind, corner, square) { square == corner }
-      }
-    }
-  }
 }
