@@ -14,12 +14,17 @@ pub fn are_adjacent(a: Spot, b: Spot) -> Bool {
   (a.row - b.row).abs() + (a.column - b.column).abs() == 1
 }
 
-pub spec fn is_legal(board: Board, position: [Kind], move: Move) -> Bool {
-  move.from < position.size == board.tiling.spots.size
+// The move would be legal if every tile were just its corner.
+spec fn is_corner_move(spots: [Spot], position: [Kind], move: Move) -> Bool {
+  move.from < position.size == spots.size
     and move.to < position.size
     and position[move.from] != gap
     and position[move.to] == gap
-    and are_adjacent(board.tiling.spots[move.from], board.tiling.spots[move.to])
+    and are_adjacent(spots[move.from], spots[move.to])
+}
+
+pub spec fn is_legal(board: Board, position: [Kind], move: Move) -> Bool {
+  is_corner_move(board.tiling.spots, position, move)
     and board.tiling.allows(position)
     and board.tiling.allows(slid(position, move))
 }
@@ -59,19 +64,45 @@ pub fn legal_moves(board: Board, position: [Kind]) -> List<Move> {
   proved require board.tiling.allows(position)
   claim every move: Move { result.has(move) == is_legal(board, position, move) }
 
+  candidates = corner_moves(board.tiling.spots, position)
+  if not board.tiling.has_large_tiles {
+    prove every move in candidates { is_legal(board, position, move) } by {
+      prove candidates.has(move)
+      tiling.single_squares_lie_anywhere(board.tiling, slid(position, move))
+    }
+
+    return candidates
+  }
+
   covered = board.tiling.covered_squares(position)
+  var found = List<Move>()
+  for done, next in candidates {
+    invariant every move: Move {
+      found.has(move) == (candidates[..done].has(move) and is_legal(board, position, move))
+    }
+
+    prove candidates.has(next) and is_corner_move(board.tiling.spots, position, next)
+    proof legal_move_enters_only_gaps(board, position, next)
+    if board.tiling.has_room(position, covered, next.from, next.to) { found.push(next) }
+  }
+
+  found
+}
+
+fn corner_moves(spots: [Spot], position: [Kind]) -> List<Move> {
+  require position.size == spots.size
+  claim every move: Move { result.has(move) == is_corner_move(spots, position, move) }
+
   var found = List<Move>()
   for to in 0..position.size {
     if position[to] != gap { continue }
     for from in 0..position.size {
       invariant every move: Move {
-        found.has(move) == (is_legal(board, position, move) and (move.to, move.from) < (to, from))
+        found.has(move)
+          == (is_corner_move(spots, position, move) and (move.to, move.from) < (to, from))
       }
 
-      proof legal_move_enters_only_gaps(board, position, Move { from, to })
-      if position[from] != gap
-          and are_adjacent(board.tiling.spots[from], board.tiling.spots[to])
-          and board.tiling.has_room(position, covered, from, to) {
+      if position[from] != gap and are_adjacent(spots[from], spots[to]) {
         found.push(Move { from, to })
       }
     }
