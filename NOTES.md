@@ -36,7 +36,9 @@
 - A sheet never has a solved position as a puzzle. If the board has fewer puzzles than were asked for,
   the sheet has them all, and says so.
 - Different seeds draw widely on a distance's positions, but a sheet doesn't know of earlier ones, so
-  a puzzle can come again by chance. The same table, options and seed give the same sheet.
+  a puzzle can come again by chance. The same table, options and seed give the same sheet. A goal line can
+  leave many games that no moves join. A distance's puzzles then come from at most 100 of those, with the
+  tiles that the goal leaves free shuffled among others of their size.
 - On the 3 by 4 puzzle, 52 sheets of eight have at least 390 different puzzles at 42 moves or at 46,
   and 300 at 50. A sheet of eight takes under two seconds there, and one of 100 under ten.
 - A sheet is 72 columns wide, but a very wide board, or a long list of the goal's labels, is printed

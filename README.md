@@ -19,9 +19,43 @@ look alike. `//` begins a comment. A move slides one tile one square into a gap.
 A title needs `//` before it, and a file holds one picture. Otherwise `# Five puzzle` may be read as a
 wall and two tiles, and two pictures as one tall board. So look at the goal that `build` prints.
 
-A board may have up to 64 squares besides its walls, and up to 500,000,000 arrangements. The largest
-took up to a minute and a half and about 260 MB of memory to build on four cores, and their tables are
-about 125 MB. A sheet of eight from them takes under a second, and one of 100 several seconds.
+### Large tiles and goal lines
+More lines may come before or after the picture, in any order, with spaces between their words. This is
+boards/klotski.txt:
+
+    V V V V
+    V V V V
+    s H H s
+    s K K s
+    . K K .
+    K = 2x2
+    V = 2x1
+    H = 1x2
+    goal: K
+
+`V = 2x1` makes every V tile 2 high and 1 wide, so this board has four. Pictures and positions repeat a
+tile's label on each of its squares. Labels without a size are single squares, even where they touch. A
+large tile slides whole and never turns, and every square that it enters must be a gap. If it has
+look-alikes, a hint names its top left square.
+
+`goal:` lists the labels whose tiles must be as pictured. The others may be anywhere, and distances go
+by the nearest such position. Without this line, the whole picture is the goal.
+
+Sizes and the goal are part of the board, so build a new table if you change them.
+
+### Limits
+A board may have up to 64 squares besides its walls, and up to 500,000,000 orders of its pieces. Count
+each gap and each tile as one piece, however large it is. With n pieces, of which a, b and so on look
+alike, there are n! / (a! b! …) orders. Klotski has 12 pieces, with four V, four s and two gaps, so it
+counts as 12! / (4! 4! 2!) = 415,800.
+
+The table has a place for each order. Without large tiles, each is an arrangement. With them, some
+don't fit on the board, so `build` and `check` report fewer: Klotski has 65,880 arrangements.
+
+On four cores, Klotski builds at once, or in about ten seconds if all ten tiles have different labels.
+The largest boards took up to a minute and a half without large tiles, and eight minutes for a nearly
+empty 8 by 8 board with one. They need about 260 MB of memory, and their tables are about 125 MB. A
+sheet of eight from them takes under a second, and one of 100 several seconds.
 
 ## Use it
 
@@ -65,12 +99,16 @@ character, the spaces are optional.
 
 ## What's proved, and what's tested
 Proved, of the calls that finish:
-- Every arrangement has exactly one place in the table, and every place has an arrangement. The
-  search's faster way to find places gives the same ones.
-- A board is accepted exactly when it has a tile, a gap, at most 64 squares and at most 500,000,000
-  arrangements, by the textbook formula. Splitting its file into squares is only tested.
-- The search gives every arrangement its true mark: its fewest moves modulo three, or "can't be
-  reached" exactly when no moves solve it.
+- Every way to lay the tiles has exactly one place in the table, which no other shares. Without large
+  tiles, every place has an arrangement. The search's faster way to find places gives the same ones.
+- Once it's been read, a board is accepted exactly when it has a tile, a gap, at most 64 squares and at
+  most 500,000,000 orders of its pieces, by the textbook formula. Reading its lines and dividing its
+  picture into tiles are only tested.
+- A move is legal exactly when a whole tile slides one square and enters only gaps. None puts a tile
+  over a wall, the edge or another tile. A position holds just each tile's corner, so none can be split
+  or turned. Drawing the tiles from their corners is only tested.
+- The search gives every arrangement its true mark: its fewest moves to any solved position, modulo
+  three, or "can't be reached" exactly when no moves lead to one.
 - Each mark is put on a sound page, at the spot that it's read from. A mark that's read is the one
   that the file holds there, on a page that passed its check. Saving the pages to disk is only tested.
 - A page passes its check exactly when its checksum, its number and its board's id are right.
@@ -78,10 +116,11 @@ Proved, of the calls that finish:
 - A file is judged fit to replace only if it's missing, is empty or has a zero byte, so text never
   is. A build succeeds only if that was judged after the table was written. That it's judged of the
   right file, before that file is replaced, is only tested.
-- Whatever a table holds, a solution has only legal moves and ends at the goal, and a sheet has no
-  puzzle twice.
+- Whatever a table holds, a solution has only legal moves and ends at a solved position. So does
+  each answer on a sheet, and a sheet has no puzzle twice.
 - From a table as it was built, or one whose damaged pages all fail their checks:
-  - A hint is a legal move that leads exactly one move closer, and a solution is a shortest one.
+  - A hint is a legal move that leads exactly one move closer to the nearest solved position, and a
+    solution is a shortest one.
   - A position is called impossible only if no moves solve it.
   - Each puzzle on a sheet needs exactly as many moves as its answer has.
 
@@ -94,14 +133,15 @@ should be, every page that's read, and that each puzzle's solution is as long as
 Only tested:
 - That the commands finish, and that a sound table is never refused.
 - Reading boards and positions, and all wording and layout. Printed hints, solutions, sheets and
-  answer pages are played on a plain model, on generated boards of up to 64 squares with walls and
-  look-alikes.
-- The header, with its counts and examples for each distance. So is what rests on it: the hardest
-  position's moves, from which the grades are measured, and that a sheet is as full as it can be. The
-  counts match the model's, the 3 by 3 and 3 by 4 puzzles' published figures, and a formula for a
-  corridor of 64 squares.
+  answer pages are played on a plain model, on generated boards of up to 64 squares with walls,
+  look-alikes, large tiles and goal lines.
+- The number of arrangements on a board with large tiles, and the header's counts and examples for each
+  distance. So is what rests on them: the hardest position's moves, from which the grades are measured,
+  and that a sheet is as full as it can be. The counts match the model's, the known figures for Klotski
+  and the 3 by 3 and 3 by 4 puzzles, and a formula for a corridor of 64 squares.
 - That sheets vary. A year of them has at least three quarters as many different puzzles as a draw
-  from a hat would give, on generated boards, on awkward ones and on the 3 by 4 puzzle.
+  from a hat would give, on generated boards, on awkward ones and on the 3 by 4 puzzle. Of boards with
+  sizes or a goal line, that's tested on a ring and a corridor.
 - That a command which needs a damaged page, or is given another board's table or one of the wrong
   size, prints nothing and exits with 3. Each page of a table is damaged in turn.
 - That a build which is killed, loses power or meets a failing disk leaves the old table or the new.
