@@ -67,7 +67,6 @@ pub fn legal_moves(board: Board, position: [Kind]) -> List<Move> {
   candidates = corner_moves(board.tiling.spots, position)
   if not board.tiling.has_large_tiles {
     prove every move in candidates { is_legal(board, position, move) } by {
-      prove candidates.has(move)
       tiling.single_squares_lie_anywhere(board.tiling, slid(position, move))
     }
 
@@ -81,7 +80,6 @@ pub fn legal_moves(board: Board, position: [Kind]) -> List<Move> {
       found.has(move) == (candidates[..done].has(move) and is_legal(board, position, move))
     }
 
-    prove candidates.has(next) and is_corner_move(board.tiling.spots, position, next)
     proof legal_move_enters_only_gaps(board, position, next)
     if board.tiling.has_room(position, covered, next.from, next.to) { found.push(next) }
   }

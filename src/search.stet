@@ -97,7 +97,6 @@ fn visit_solved(
   var census = Census { arrangements: 0, solved: 0 }, start: Size = 0
   while start < board.numbering.size() {
     invariant is_partly_marked(board, packed, frontier.words, 0)
-    invariant has_solved_places(board, frontier.words, start)
 
     end = min(start + strips_per_batch * strip_size, board.numbering.size())
     scans = parallel.filled_by((end - start).ceil_div(strip_size), strip => {

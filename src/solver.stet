@@ -192,7 +192,6 @@ pub fn wander(
   var position = copy start, here: Int = distance, barred: Move? = none
   var visited = Set.of([start])
   for _ in 0..steps {
-    invariant table.follows(old table) and table.board.is_arrangement(position)
     invariant if barred is some(move) { is_legal(table.board, position, move) }
     invariant every found in visited { table.board.is_arrangement(found) }
 

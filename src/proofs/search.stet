@@ -223,7 +223,6 @@ proof fn steps_are_slides(board: Board, position: [Kind], packed: [u8], found: [
     }
   } by {
     moves.legal_move_enters_only_gaps(board, position, move)
-    slide_is_step(board, position, move.from, move.to)
     prove is_slide_handled(board, position, packed, found, move.from, move.to)
   }
 }
