@@ -1,14 +1,16 @@
 # Notes
 
 ## Open questions
-- **Does a line that changes nothing make another board?** Here it doesn't. `A = 1x1`, or a goal line
-  that lists every label, gives the same table as no such line. That goal line is still shown.
+- **Should `--tile` say which way a tile goes when none of its moves leads closer?** Here it doesn't,
+  because of rule 3. A tile that can slide, but only farther away or to a position that's just as far,
+  gets no hint, in the same words as one that's hemmed in.
 
 ## Rules that must always hold
 1. Every arrangement has exactly one place in the table, which no other shares. Only a board with large
    tiles may have spare places.
 2. A board with too many arrangements is refused before any searching or writing.
-3. Each hint is a legal move that leads exactly one move closer to the nearest solved position.
+3. Each hint, with or without `--tile`, is a legal move that leads exactly one move closer to the nearest
+   solved position.
 4. A position is called impossible only if no moves lead from it to any solved position.
 5. A table made for another board, or a damaged page, never supplies an answer.
 6. A puzzle on a sheet takes exactly as many moves as the sheet says, is on it only once, and never
@@ -20,12 +22,16 @@
    another program saves under the table's name during the build's final sync needs no protection.
 9. A large tile always moves whole: no hint, solution or sheet splits it, turns it, or puts it over a
    wall, the edge or another tile.
+10. A hint that's asked for with `--tile` never moves a tile with another label.
+11. A line that changes nothing, such as `A = 1x1` or a goal line that lists every label, doesn't make
+    another board.
 
 ## Other rules
 - A tile covers one square, unless a line such as `V = 2x1` gives its label a size. A move slides one
   whole tile one square, and every square that it enters must be a gap. A board may have several gaps.
 - Given a `goal:` line, a position is solved when those labels' tiles are as pictured, even if no moves
   lead from it to the picture. Without one, only the picture is solved.
+- A goal line that lists every label is still shown, by `build` and on sheets.
 - A board has at most 500,000,000 orders of its pieces, where a large tile is one piece, and at most 64
   squares that aren't walls. `build` and `check` report the ways that the tiles can really be laid.
 - Size and goal lines may come anywhere, even between the picture's rows. `goal:` and a size's `x` are
@@ -51,10 +57,13 @@
   zero byte, as UTF-16 has, is refused.
 - A tile that has look-alikes is named with its row and column, counted from 1 at the top left,
   including walls. For a large tile, they are those of its top left square.
+- `--tile` gives a hint whenever some tile with that label has a move that leads closer. Its label is
+  checked after the board and the table's header, and before the position.
 - A position with too many or too few of a label is refused with a count of tiles, and not of squares.
 - A hint reads the pages along a whole solution, and a sheet those that it comes across, which can be
   anywhere even for easy puzzles. Damage to one of those stops the command with nothing printed.
-  Damage elsewhere doesn't, unless it's in the header or changes the file's size.
+  Damage elsewhere doesn't, unless it's in the header or changes the file's size. A hint reads the
+  same pages with `--tile` as without it.
 - The checks catch accidents. A table that's forged on purpose needs no defence.
 - Besides its marks, a table keeps the number of positions at each distance and up to 100 examples of
   each, from which a sheet sets out to find others. That's why a sheet has at most 100 puzzles.
