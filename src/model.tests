@@ -170,6 +170,13 @@ pub fn distances(goal: Str, rules: Rules = Rules {}) -> Map<Text, Int> {
   found
 }
 
+// The positions that are a move away and nearer the goal, where only this label has moved.
+pub fn closer_by(position: Str, label: Str, fewest: Map<Text, Int>, rules: Rules) -> List<Text> {
+  neighbors(position, rules).filter(next => {
+    fewest[next] < fewest[position] and next.replace(label, ".") == position.replace(label, ".")
+  })
+}
+
 // The same pieces between the same walls, in any order.
 pub fn shuffled(position: Str, edit rng: random.Rng, rules: Rules = Rules {}) -> Text {
   if rules.sizes.size > 0 {

@@ -35,7 +35,12 @@ pub spec fn slid(position: [Kind], move: Move) -> [Kind] {
   position.with_item_at(move.to, position[move.from]).with_item_at(move.from, gap)
 }
 
-// The same rule, as a player would put it.
+// The move is legal, and the tile that it slides has this label.
+pub spec fn is_move_of(board: Board, position: [Kind], label: Str, move: Move) -> Bool {
+  is_legal(board, position, move) and board.labels.get(position[move.from]) == label
+}
+
+// What makes a move legal, as a player would put it.
 pub proof fn legal_move_enters_only_gaps(board: Board, position: [Kind], move: Move) {
   require board.tiling.allows(position), move.from < position.size, move.to < position.size
   claim is_legal(board, position, move)

@@ -4,7 +4,7 @@ import random { Rng }
 import ./board { Board }
 import ./distances { all_take_fewer, is_true_mark, is_within, played, solves, takes }
 import ./marks { Mark, mark_for, unreachable }
-import ./moves { Move, after_move, is_legal, legal_moves, slid }
+import ./moves { Move, after_move, is_legal, is_move_of, legal_moves, slid }
 import ./numbering { Kind, Position }
 import ./table_file { BadTable, Table }
 
@@ -172,6 +172,68 @@ pub fn solve(edit table: Table, start: [Kind]) -> List<Move>? {
 
   proof distances.first_move_is_closer(table.board, start, solution)
   solution
+}
+
+// A true mark is one less than its neighbor's exactly when it's one move closer.
+proof fn marks_tell_closer(
+  board: Board,
+  position: [Kind],
+  count: Size,
+  mark: Mark,
+  choice: Choice,
+) {
+  require takes(board, position, count), is_true_mark(board, position, mark)
+  require is_legal(board, position, choice.move),
+    is_true_mark(board, slid(position, choice.move), choice.mark)
+  claim (choice.mark == (mark + 2) % 3) == takes(board, slid(position, choice.move), count - 1)
+
+  distances.true_mark_is_distance(board, position, mark, count)
+  distances.one_move_changes_little(board, position, choice.move, count)
+  prove every left: Int {
+    if takes(board, slid(position, choice.move), left) { choice.mark == left % 3 }
+  } by {
+    distances.true_mark_is_distance(board, slid(position, choice.move), choice.mark, left)
+  }
+}
+
+// Returns a move that leads closer, by a tile with this label, or none if they have no such move.
+pub fn closer_move_of(edit table: Table, position: [Kind], label: Str) -> Move? {
+  proved require table.board.is_arrangement(position)
+  claim table.follows(old table)
+
+  // Whatever the table holds, no tile with another label is moved.
+  claim if succeeds and result is some(move) { is_move_of(table.board, position, label, move) }
+
+  // Given true marks, it leads exactly one closer, and there's none only if no such move does.
+  claim every count: Size {
+    if succeeds and table.is_truthful() and takes(table.board, position, count) {
+      if result is some(move) {
+        takes(table.board, slid(position, move), count - 1)
+      } else {
+        every move: Move {
+          if is_move_of(table.board, position, label, move) {
+            not takes(table.board, slid(position, move), count - 1)
+          }
+        }
+      }
+    }
+  }
+
+  mark = mark_of(edit table, position)
+  choices = choices_from(edit table, position)
+  prove every count: Size {
+    every choice in choices {
+      if table.is_truthful() and takes(table.board, position, count) {
+        (choice.mark == (mark + 2) % 3)
+          == takes(table.board, slid(position, choice.move), count - 1)
+      }
+    }
+  } by {
+    marks_tell_closer(table.board, position, count, mark, choice)
+  }
+
+  wanted = choices.filter(choice => table.board.labels[position[choice.move.from]] == label)
+  closer_move(mark, wanted)
 }
 
 // Tries `steps` random moves from a position at `distance`. Returns the different positions at that

@@ -1,3 +1,4 @@
+import random
 import system { FakeDisk }
 import ./board { Board }
 import ./fixtures { in_model_form, saved_table, table_for }
@@ -28,6 +29,27 @@ test "each move is legal and exactly one closer, by the model" (
         way => model.slide(before, from.row, from.column, way) == after
       )
       expect distances.get(after) == steps.size - done - 1
+    }
+  }
+}
+
+test "a label gets a move exactly when one of its tiles can lead closer, by the model" (seed: Int) {
+  set_time_limit(120s)
+  (goal, rules) = model.drawn_game(seed, limit: 1000)
+  var table = table_for(goal, rules), rng = random.new(seed)
+  board = copy table.board
+  distances = model.distances(goal, rules)
+  var solvable = distances.keys()
+  rng.shuffle(edit solvable)
+  for typed in solvable.first_items(20) {
+    position = board.parse_position(typed)
+    for label in board.labels[1..] {
+      closer = model.closer_by(typed, label, distances, rules)
+      if closer_move_of(edit table, position, label) is some(move) {
+        expect closer.has(in_model_form(board, after_move(position, move)))
+      } else {
+        expect closer.is_empty()
+      }
     }
   }
 }
