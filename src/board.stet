@@ -298,6 +298,8 @@ pub fn Board.picture(self, position: [Kind]) -> List<Text> {
   rows.map(row => row.join(" "))
 }
 
+pub fn Board.has_tile(self, label: Str) -> Bool { label != gap_label and @labels.has(label) }
+
 // The labels whose tiles are larger than a square, in the order that the picture first has them.
 pub fn Board.large_tiles(self) -> List<(Text, Shape)> {
   List

@@ -1,7 +1,7 @@
 // What a position's distance from the goal means, in terms of the game alone. Only claims use this.
 import ./board { Board }
 import ./marks { unreachable }
-import ./moves { Move, is_legal, slid }
+import ./moves { Move, is_legal, is_move_of, slid }
 import ./numbering { Kind, Position }
 
 // Where the moves lead, or none if one of them isn't legal.
@@ -24,6 +24,17 @@ pub spec fn is_within(board: Board, position: [Kind], count: Int) -> Bool {
 // The shortest solution has exactly `count` moves.
 pub spec fn takes(board: Board, position: [Kind], count: Int) -> Bool {
   is_within(board, position, count) and not is_within(board, position, count - 1)
+}
+
+// The position can be solved, but no tile with this label has a move that leads closer.
+pub spec fn has_no_closer_move(board: Board, position: [Kind], label: Str) -> Bool {
+  any count: Size {
+    takes(board, position, count) and every move: Move {
+      if is_move_of(board, position, label, move) {
+        not takes(board, slid(position, move), count - 1)
+      }
+    }
+  }
 }
 
 // The mark is the fewest moves that solve the position, modulo three, or else says that none do.

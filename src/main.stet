@@ -3,8 +3,8 @@ import cli
 import io
 import system
 import ./board { BadBoard, BadPosition, Board }
-import ./distances { solves, takes }
-import ./moves { Move, is_legal, slid }
+import ./distances { has_no_closer_move, solves, takes }
+import ./moves { Move, is_legal, is_move_of, slid }
 import ./report
 import ./rules { BadRule }
 import ./search
@@ -30,10 +30,14 @@ claim never uses files except [files.read, io.save_with]
 // Gives exact hints and graded sheets for small sliding puzzles.
 type Command =
   | build(board: cli.File, table: cli.File)  // search, and write the table
-  | hint(board: cli.File, table: cli.File, position: Text)  // show the next move
+  | hint(board: cli.File, table: cli.File, position: Text, HintOptions)  // show the next move
   | solve(board: cli.File, table: cli.File, position: Text)  // list a shortest solution
   | sheet(board: cli.File, table: cli.File, SheetOptions)  // print puzzles, the easiest first
   | check(board: cli.File, table: cli.File)  // check each page, and list the distances
+
+data HintOptions {
+  tile: cli.AnyText?,  // only a move of a tile with this label
+}
 
 data SheetOptions {
   grade: Grade?,           // only puzzles of this grade
@@ -46,7 +50,12 @@ data SheetOptions {
 type MoveCount = Int where it >= 1
 
 Command is cli.Cli
+HintOptions is cli.Cli { tile as "--tile LABEL" }
 SheetOptions is cli.Cli { grade as "--grade" }
+
+fn HintOptions.help(self) -> Help {
+  if @tile is some(label) { :move_of(label.text()) } else { :next_move }
+}
 
 fn SheetOptions.difficulty(self) -> Difficulty {
   if @grade is some(grade) { return :grade(grade) }
@@ -55,6 +64,8 @@ fn SheetOptions.difficulty(self) -> Difficulty {
 
 type WouldOverwrite { name: Text }
 type Unsolvable {}
+type UnknownTile { label: Text }
+type NoHint { label: Text }
 type NoPuzzles { hardest: Int }
 
 fn read_board(file: cli.File) -> Board { Board.from_file(io.read(file.path())) }
@@ -123,18 +134,22 @@ fn build(board: Board, table: cli.File) -> Text {
   report.summary(survey.arrangements, survey.levels) + report.goal_as_read(board)
 }
 
-type Help = next_move | whole_solution
+type Help = next_move | move_of(label: Text) | whole_solution
 
 fn advise(take table: Table, typed: Str, help: Help) -> Text {
   // The hint's move is one closer, and the moves that it says are left are the fewest.
-  claim before report.hint(board, position, solution) {
+  claim before report.hint(board, position, move, left) {
     if table.reads_true_file() {
       board == table.board
-        and solution.size > 0
-        and is_legal(board, position, solution[0])
-        and takes(board, position, solution.size)
-        and takes(board, slid(position, solution[0]), solution.size - 1)
+        and is_legal(board, position, move)
+        and takes(board, position, left + 1)
+        and takes(board, slid(position, move), left)
     }
+  }
+
+  // Whatever the table holds, a hint about one label never moves a tile with another.
+  claim before report.hint(board, position, move, _) {
+    if help is :move_of(label) { is_move_of(board, position, label, move) }
   }
 
   claim before report.solution(board, position, steps) {
@@ -149,11 +164,23 @@ fn advise(take table: Table, typed: Str, help: Help) -> Text {
     }
   }
 
+  // A label goes without a hint only if none of its moves leads closer.
+  claim if fails NoHint and (old table).reads_true_file() and help is :move_of(label) {
+    any Board.parse_position(_, _) returned position {
+      has_no_closer_move((old table).board, position, label)
+    }
+  }
+
+  if help is :move_of(label) and not table.board.has_tile(label) { fail UnknownTile { label } }
   position = table.board.parse_position(typed)
   solution = solver.solve(edit table, position) else fail Unsolvable {}
   if solution.is_empty() { return "This position is the goal already.\n" }
   match help {
-    :next_move => report.hint(table.board, position, solution)
+    :next_move => report.hint(table.board, position, solution[0], solution.size - 1)
+    :move_of(label) => {
+      move = solver.closer_move_of(edit table, position, label) else fail NoHint { label }
+      report.hint(table.board, position, move, solution.size - 1)
+    }
     :whole_solution => report.solution(table.board, position, solution)
   }
 }
@@ -190,7 +217,8 @@ fn check(table: Table) -> Text {
 fn run(command: Command) -> Text {
   match command {
     :build(board, table) => build(read_board(board), table)
-    :hint(board, table, position) => advise(open_table(board, table), position, :next_move)
+    :hint(board, table, position, options) =>
+      advise(open_table(board, table), position, options.help())
     :solve(board, table, position) => advise(open_table(board, table), position, :whole_solution)
     :sheet(board, table, options) => make_sheet(open_table(board, table), options)
     :check(board, table) => check(open_table(board, table))
@@ -210,10 +238,13 @@ fn main() -> u8 {
   io.with_stdout(print => print(run(command))) catch failure {
     return match failure {
       Unsolvable(_) => complain(no_answer, "no moves lead from this position to the goal")
+      NoHint(tile) => complain(no_answer, "no move of '{tile.label}' leads closer to the goal")
       NoPuzzles(found) => complain(
         no_answer,
         "the board has no such puzzles. Its hardest takes {report.count_moves(found.hardest)}",
       )
+      UnknownTile(tile) =>
+        complain(bad_input, "--tile: the board has no tile called '{tile.label}'")
       BadPosition(reason) => complain(bad_input, "{reason}")
       BadBoard(reason) => complain(bad_input, "{reason}")
       BadRule(reason) => complain(bad_input, "{reason}")

@@ -34,11 +34,20 @@ fn refuses(exit_code: u8, message: Str) -> CommandResult {
 
 fn impossible() -> CommandResult { refuses(1, "no moves lead from this position to the goal") }
 
+fn no_hint(label: Str) -> CommandResult {
+  refuses(1, "no move of '{label}' leads closer to the goal")
+}
+
+fn unknown_tile(word: Str) -> CommandResult {
+  refuses(2, "--tile: the board has no tile called '{word}'")
+}
+
 // Each command that reads the table.
 fn each_reader(board: Str) -> Text {
   each(
     "check {board} table",
     "hint {board} table 123/.45",
+    "hint {board} table 123/.45 --tile 4",
     "solve {board} table 123/.45",
     "sheet {board} table",
   )
@@ -243,6 +252,58 @@ test "Klotski gets hints, solutions and sheets" with scenarios {
   })
 }
 
+test "Klotski gets hints about one tile" with scenarios {
+  set_time_limit(120s)
+  (midway, solved) = ("VsVV/V.VV/ssKK/VsKK/VHH.", "VVVV/VVVV/ssHH/sKKs/.KK.")
+  with_table_from("{klotski}{klotski_sizes}goal: K\n", () => {
+    expect hint_about("H", midway) == prints(
+      "Slide H right. That leaves 40 moves.\n\nV s V V\nV . V V\ns s K K\nV s K K\nV . H H\n"
+    )
+    expect hint_about("s", midway) == prints(
+      "Slide s (row 3, column 2) up. That leaves 40 moves.\n\n"
+        + "V s V V\nV s V V\ns . K K\nV s K K\nV H H .\n"
+    )
+    expect hint_about("K", "VVVV/VVVV/ssHH/s.KK/s.KK")
+      == prints("Slide K left. That solves it.\n\nV V V V\nV V V V\ns s H H\ns K K .\ns K K .\n")
+    expect hint_about("K", "VKKV/VKKV/VHHV/VssV/s..s") == no_hint("K")
+    expect hint_about("s", solved) == prints("This position is the goal already.\n")
+    expect hint_about("S", solved) == unknown_tile("S")
+    expect hint_about("s", "VVVV/VVVV/sss./HHKK/s.KK") == impossible()
+  })
+}
+
+test "a tile that can only slide farther from the goal gets no hint" with scenarios {
+  with_table_from(five, () => {
+    expect hint_about("5", "123/4.5") == prints("Slide 5 left. That solves it.\n\n{five}")
+    expect hint_about("4", "123/4.5") == no_hint("4")
+  })
+}
+
+test "a tile whose move leaves the goal just as far gets no hint" with scenarios {
+  with_table_from("A . . C\ngoal: A", () => {
+    expect hint_about("A", ".A.C") == prints("Slide A left. That solves it.\n\nA . . C\n")
+    expect hint_about("C", ".A.C") == no_hint("C")
+  })
+}
+
+test "--tile takes only a label, whether or not the position is solved or can be" with scenarios {
+  with_table_from("A C #\nD . #", () => {
+    for position in ["AC#/D.#", "AC#/.D#", "CA#/D.#"] {
+      for word in [".", "#", "a", "E", "AC", " A", "", "-A"] {
+        expect hint_about(word, position) == unknown_tile(word)
+      }
+    }
+  })
+}
+
+test "only hint takes --tile" with scenarios {
+  command =
+    each("build five new", "solve five table 123/4.5", "sheet five table", "check five table")
+  with_table(() => {
+    expect run_command("{command} --tile 5") == refuses(2, "unknown option --tile (see --help)")
+  })
+}
+
 test "a mistake in a rule names its line or label, and nothing is written" with scenarios {
   (lines, message) = each(
     ("6 = 1x1", "line 3: the picture has no tile called '6'"),
@@ -278,14 +339,43 @@ fn advice(command: Str, position: Str) -> CommandResult {
   run_command("{command} board table '{spelled(position).replace("\n", "/")}'")
 }
 
-fn expect_true_hint(position: Str, distances: Map<Text, Int>, rules: Rules) {
-  lines = advice("hint", position).stdout.lines().map(line => "{line}")
+fn hint_about(label: Str, position: Str) -> CommandResult {
+  advice("hint --tile '{label}'", position)
+}
+
+// Returns the position that the hint leads to.
+fn expect_true_hint(
+  hint: CommandResult,
+  position: Str,
+  distances: Map<Text, Int>,
+  rules: Rules,
+) -> Text {
+  expect hint.exit_code == 0
+  lines = hint.stdout.lines().map(line => "{line}")
   (move, outlook) = lines[0].trim_prefix("Slide ").cut_text(". ")
   next = follow(position, move, rules) else panic("'{move}' can't be played on {position}")
   left = distances[position] - 1
   expect distances[next] == left
   expect outlook == if left == 0 { "That solves it." } else { "That leaves {moves_text(left)}." }
   expect printed.position_in(lines[2..].map(line => line[..])) == next
+  next
+}
+
+fn expect_true_hint_about(tile: Char, position: Str, distances: Map<Text, Int>, rules: Rules) {
+  label = spelled("{tile}").trim()
+  hint = hint_about(label, position)
+  match distances.get(position) {
+    none => expect hint == impossible()
+    some(0) => expect hint == prints("This position is the goal already.\n")
+    some(_) => {
+      closer = model.closer_by(position, "{tile}", distances, rules)
+      if closer.is_empty() {
+        expect hint == no_hint(label)
+      } else {
+        expect closer.has(expect_true_hint(hint, position, distances, rules))
+      }
+    }
+  }
 }
 
 fn expect_true_solution(position: Str, goal: Str, distance: Int, rules: Rules) {
@@ -312,9 +402,13 @@ fn expect_true_advice(goal: Str, seed: Int, rules: Rules = Rules {}) {
         none => expect advice("hint", position) == advice("solve", position) == impossible()
         some(0) => expect advice("hint", position) == prints("This position is the goal already.\n")
         some(distance) => {
-          expect_true_hint(position, distances, rules)
+          _ = expect_true_hint(advice("hint", position), position, distances, rules)
           expect_true_solution(position, goal, distance, rules)
         }
+      }
+
+      for tile in Set.of(model.pieces_in(goal, rules).filter(piece => piece != '.')) {
+        expect_true_hint_about(tile, position, distances, rules)
       }
     }
   })
@@ -662,7 +756,8 @@ fn damaged(number: Size, damage: Damage) -> CommandResult {
 
 test "damage anywhere along a solution stops it, and damage elsewhere doesn't" with scenarios {
   set_time_limit(120s)
-  (command, damage) = (each("hint", "solve"), each(Damage.all))
+  (command, exit_code) = each(("hint", 0), ("solve", 0), ("hint --tile A", 0), ("hint --tile C", 1))
+  damage = each(Damage.all)
   with_table_for(large, () => {
     table = read_file_bytes("table") else panic("the table was built")
     sheet = run_command("sheet board table --grade expert --count 1 --seed 1").stdout
@@ -674,6 +769,7 @@ test "damage anywhere along a solution stops it, and damage elsewhere doesn't" w
     expect pages_along(start, steps[..1], table).size < needed.size < table.size / page_size
 
     sound = advice(command, start)
+    expect sound.exit_code == exit_code
     for number in 0..table.size / page_size {
       write_damaged(table, number, damage)
       expect advice(command, start)

@@ -41,14 +41,11 @@ pub fn distances(levels: [Level]) -> Text {
   text
 }
 
-// Gives away only the first move, and shows the board after it.
-pub fn hint(board: Board, position: [Kind], solution: [Move]) -> Text {
-  require solution.size > 0
-
-  left = solution.size - 1
+// Gives away only one move and how many are left, and shows the board after it.
+pub fn hint(board: Board, position: [Kind], move: Move, left: Size) -> Text {
   outlook = if left == 0 { "That solves it." } else { "That leaves {count_moves(left)}." }
-  picture = drawing(board, after_move(position, solution[0]))
-  "Slide {describe(board, position, solution[0])}. {outlook}\n\n{picture}"
+  picture = drawing(board, after_move(position, move))
+  "Slide {describe(board, position, move)}. {outlook}\n\n{picture}"
 }
 
 pub fn solution(board: Board, position: [Kind], steps: [Move]) -> Text {
