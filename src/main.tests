@@ -173,6 +173,16 @@ test "a goal line places only some tiles" with scenarios {
   })
 }
 
+test "a line that changes nothing doesn't make another board" with scenarios {
+  with_table(() => {
+    write_file("board", five + each("1 = 1x1", "goal: 5 4 3 2 1"))
+    expect run_command("hint board table 123/4.5")
+      == prints("Slide 5 left. That solves it.\n\n{five}")
+    expect run_command("build board new").exit_code == 0
+    expect read_file_bytes("new") == read_file_bytes("table")
+  })
+}
+
 const klotski = "V V V V\nV V V V\ns H H s\ns K K s\n. K K .\n"
 const klotski_sizes = "K = 2x2\nV = 2x1\nH = 1x2\n"
 
