@@ -41,6 +41,14 @@ middle='###########./............/.###########/............/###########./.......
 expect_text 'The shortest solution takes 348 moves.'
 expect_text '  1. Slide A (row 9, column 7) left'
 
+# Once the way is clear, B leads closer. With room only behind it, it has no hint.
+"$PROGRAM" hint board table "AA........../$middle/........BAAA" --tile B > out
+expect_text 'Slide B left. That leaves 231 moves.'
+status=0
+"$PROGRAM" hint --tile B board table "AAB........./$middle/.........AAA" 2> out || status=$?
+test "$status" -eq 1
+expect_text "no move of 'B' leads closer to the goal"
+
 # B can't change its turn in the line.
 status=0
 "$PROGRAM" hint board table "............/$middle/......ABAAAA" 2> out || status=$?
