@@ -41,7 +41,8 @@ look-alikes, a hint names its top left square.
 `goal:` lists the labels whose tiles must be as pictured. The others may be anywhere, and distances go
 by the nearest such position. Without this line, the whole picture is the goal.
 
-Sizes and the goal are part of the board, so build a new table if you change them.
+Sizes and the goal are part of the board, so build a new table if you change them. A line that changes
+nothing, such as `A = 1x1` or a goal line that lists every label, needs no new table.
 
 ### Limits
 A board may have up to 64 squares besides its walls, and up to 500,000,000 orders of its pieces. Count
@@ -78,6 +79,25 @@ sheet of eight from them takes under a second, and one of 100 several seconds.
 Type a position in quotes, with its walls, and with `/` between the rows. If every label is one
 character, the spaces are optional.
 
+When a member asks about one tile, give its label with `--tile`, in the same case as on the board:
+
+    $ slide hint boards/klotski.txt klotski.table "VsVV/V.VV/ssKK/VsKK/VHH." --tile H
+    Slide H right. That leaves 40 moves.
+
+    V s V V
+    V . V V
+    s s K K
+    V s K K
+    V . H H
+
+If several tiles have that label, the hint may be about any of them. Like every hint, it leads one move
+closer. So there's none if those tiles are hemmed in, or if none of their moves would help:
+
+    $ slide hint boards/eight.txt eight.table "123/.46/758" --tile 7
+    slide: no move of '7' leads closer to the goal
+
+These are the other commands:
+
     $ slide solve boards/eight.txt eight.table "123/.46/758"
     $ slide sheet boards/eight.txt eight.table
     $ slide sheet boards/eight.txt eight.table --grade hard --count 12 --answers
@@ -93,7 +113,7 @@ character, the spaces are optional.
 
 | Exit code | Meaning |
 |-|-|
-| 1 | The position can't be solved, or the board has no puzzles of that difficulty. |
+| 1 | The position can't be solved, there's no hint for that `--tile`, or the board has no puzzles of that difficulty. |
 | 2 | There's a mistake in the command, the board or the position, or a file can't be read or written. |
 | 3 | The table is damaged, or isn't this board's. |
 
@@ -118,9 +138,11 @@ Proved, of the calls that finish:
   right file, before that file is replaced, is only tested.
 - Whatever a table holds, a solution has only legal moves and ends at a solved position. So does
   each answer on a sheet, and a sheet has no puzzle twice.
+- Whatever a table holds, the move that's chosen for a hint about one label is by a tile with that label.
 - From a table as it was built, or one whose damaged pages all fail their checks:
-  - A hint is a legal move that leads exactly one move closer to the nearest solved position, and a
-    solution is a shortest one.
+  - A hint, with or without `--tile`, is a legal move that leads exactly one move closer to the nearest
+    solved position, and a solution is a shortest one.
+  - A label is said to have no move that leads closer only if none of its tiles has one.
   - A position is called impossible only if no moves solve it.
   - Each puzzle on a sheet needs exactly as many moves as its answer has.
 
@@ -135,6 +157,7 @@ Only tested:
 - Reading boards and positions, and all wording and layout. Printed hints, solutions, sheets and
   answer pages are played on a plain model, on generated boards of up to 64 squares with walls,
   look-alikes, large tiles and goal lines.
+- Reading `--tile` from the command line, and that just the labels in the picture are accepted.
 - The number of arrangements on a board with large tiles, and the header's counts and examples for each
   distance. So is what rests on them: the hardest position's moves, from which the grades are measured,
   and that a sheet is as full as it can be. The counts match the model's, the known figures for Klotski
