@@ -118,45 +118,47 @@ These are the other commands:
 | 3 | The table is damaged, or isn't this board's. |
 
 ## What's proved, and what's tested
-Proved, of the calls that finish:
-- Every way to lay the tiles has exactly one place in the table, which no other shares. Without large
-  tiles, every place has an arrangement. The search's faster way to find places gives the same ones.
-- Once it's been read, a board is accepted exactly when it has a tile, a gap, at most 64 squares and at
-  most 500,000,000 orders of its pieces, by the textbook formula. Reading its lines and dividing its
-  picture into tiles are only tested.
-- A move is legal exactly when a whole tile slides one square and enters only gaps. None puts a tile
-  over a wall, the edge or another tile. A position holds just each tile's corner, so none can be split
-  or turned. Drawing the tiles from their corners is only tested.
+The proofs begin once the board and the position have been read, and end before the answer is put into
+words. They don't rule out a command that crashes, never ends or refuses a sound table.
+
+Proved:
+- Every arrangement has exactly one place in the table, which no other shares. Without large tiles, no
+  place is spare.
+- A board is accepted exactly when it has a tile, a gap, at most 64 squares besides its walls, and at
+  most 500,000,000 orders of its pieces.
+- A move is legal exactly when a whole tile slides one square and enters only gaps. No move splits a
+  tile, turns it, or puts it over a wall, the edge or another tile.
 - The search gives every arrangement its true mark: its fewest moves to any solved position, modulo
   three, or "can't be reached" exactly when no moves lead to one.
-- Each mark is put on a sound page, at the spot that it's read from. A mark that's read is the one
-  that the file holds there, on a page that passed its check. Saving the pages to disk is only tested.
-- A page passes its check exactly when its checksum, its number and its board's id are right.
-  Changing any one byte makes it fail. Wider damage is left to the 64-bit checksum.
-- A file is judged fit to replace only if it's missing, is empty or has a zero byte, so text never
-  is. A build succeeds only if that was judged after the table was written. That it's judged of the
-  right file, before that file is replaced, is only tested.
-- Whatever a table holds, a solution has only legal moves and ends at a solved position. So does
-  each answer on a sheet, and a sheet has no puzzle twice.
-- Whatever a table holds, the move that's chosen for a hint about one label is by a tile with that label.
-- From a table as it was built, or one whose damaged pages all fail their checks:
+- Each mark is read from the spot where the build put it, and only from a page that passes its check.
+  Saving the pages to disk is only tested.
+- A page passes its check exactly when it has the right checksum, page number and board's id. Changing
+  any one byte makes it fail. Wider damage is all but certain to, but that isn't proved.
+- The check that `build` makes before replacing a file never passes plain text, and no build succeeds
+  without passing it after the pages are written. That it looks at the right file, before that file
+  is replaced, is only tested.
+- Whatever a table holds:
+  - A solution, or an answer on a sheet, has only legal moves and ends at a solved position.
+  - A sheet has no puzzle twice.
+  - A `--tile` hint moves a tile with that label.
+- If the table is as it was built, apart from damaged pages that fail their checks, and nothing changes
+  it during the command:
   - A hint, with or without `--tile`, is a legal move that leads exactly one move closer to the nearest
-    solved position, and a solution is a shortest one.
-  - A label is said to have no move that leads closer only if none of its tiles has one.
+    solved position. Its number of moves left is right.
+  - A solution, or an answer on a sheet, is a shortest one.
+  - `--tile` says that no move leads closer only if no tile with that label has such a move.
   - A position is called impossible only if no moves solve it.
-  - Each puzzle on a sheet needs exactly as many moves as its answer has.
 
-  These take it that the file keeps its size, and that nothing writes into it during the command.
-  They stop at the moves and positions that are handed over to be put into words.
-
-Checked on every run: that the table's header holds this very board, that the file is as long as it
-should be, every page that's read, and that each puzzle's solution is as long as was asked for.
+Checked on every run: that the table was made for this very board, that the file is as long as it
+should be, that every page that's read is sound, and that each puzzle's solution is as long as was
+asked for.
 
 Only tested:
-- That the commands finish, and that a sound table is never refused.
-- Reading boards and positions, and all wording and layout. Printed hints, solutions, sheets and
-  answer pages are played on a plain model, on generated boards of up to 64 squares with walls,
-  look-alikes, large tiles and goal lines.
+- That the commands finish without a crash, and that a sound table is never refused.
+- That a board's walls, tiles, sizes and goal, and a position, are read as they were written.
+- All wording, pictures and layout, and that just the solved positions are called "the goal already".
+  Printed hints, solutions, sheets and answer pages are played on a plain model of the game, on
+  generated boards of up to 64 squares with walls, look-alikes, large tiles and goal lines.
 - Reading `--tile` from the command line, and that just the labels in the picture are accepted.
 - The number of arrangements on a board with large tiles, and the header's counts and examples for each
   distance. So is what rests on them: the hardest position's moves, from which the grades are measured,
@@ -164,7 +166,8 @@ Only tested:
   and the 3 by 3 and 3 by 4 puzzles, and a formula for a corridor of 64 squares.
 - That sheets vary. A year of them has at least three quarters as many different puzzles as a draw
   from a hat would give, on generated boards, on awkward ones and on the 3 by 4 puzzle. Of boards with
-  sizes or a goal line, that's tested on a ring and a corridor.
+  sizes or a goal line, that's tested on just a ring and a corridor. A crowded board with a goal line
+  can repeat far more often, as REVIEWS.md shows.
 - That a command which needs a damaged page, or is given another board's table or one of the wrong
   size, prints nothing and exits with 3. Each page of a table is damaged in turn.
 - That a build which is killed, loses power or meets a failing disk leaves the old table or the new.
