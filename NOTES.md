@@ -1,9 +1,7 @@
 # Notes
 
 ## Open questions
-- **Should `--tile` say which way a tile goes when none of its moves leads closer?** Here it doesn't,
-  because of rule 3. A tile that can slide, but only farther away or to a position that's just as far,
-  gets no hint, in the same words as one that's hemmed in.
+None.
 
 ## Rules that must always hold
 1. Every arrangement has exactly one place in the table, which no other shares. Only a board with large
@@ -24,7 +22,7 @@
    wall, the edge or another tile.
 10. A hint that's asked for with `--tile` never moves a tile with another label.
 11. A line that changes nothing, such as `A = 1x1` or a goal line that lists every label, doesn't make
-    another board.
+    another board. A goal line that leaves out a label does, even if that tile could be nowhere else.
 
 ## Other rules
 - A tile covers one square, unless a line such as `V = 2x1` gives its label a size. A move slides one
@@ -37,6 +35,7 @@
 - Size and goal lines may come anywhere, even between the picture's rows. `goal:` and a size's `x` are
   lower case. `K=2x2` and `goal:K` are refused, for want of spaces.
 - A puzzle's difficulty is the fewest moves that solve it.
+- Positions that differ only in free tiles' labels are different puzzles, so one sheet may have both.
 - The grades are the four quarters of the way from the goal to the board's hardest position. A board
   whose hardest takes under four moves lacks some grades.
 - A sheet never has a solved position as a puzzle. If the board has fewer puzzles than were asked for,
@@ -59,6 +58,8 @@
   including walls. For a large tile, they are those of its top left square.
 - `--tile` gives a hint whenever some tile with that label has a move that leads closer. Its label is
   checked after the board and the table's header, and before the position.
+- `--tile` names no move when none leads closer. A tile that can slide, but only farther away or to a
+  position that's just as far, gets no hint, in the same words as one that's hemmed in.
 - A position with too many or too few of a label is refused with a count of tiles, and not of squares.
 - A hint reads the pages along a whole solution, and a sheet those that it comes across, which can be
   anywhere even for easy puzzles. Damage to one of those stops the command with nothing printed.
