@@ -46,16 +46,17 @@ expect_different() {
 
 # A year of weekly sheets seldom repeats a puzzle.
 expect_year() {
-  for seed in $(seq 0 51); do puzzles 2 --moves "$1" --seed "$seed"; done > list
+  for seed in $(seq 0 51); do puzzles 2 $1 --seed "$seed"; done > list
   expect_different "$2"
 }
 
-expect_year 42 390
-expect_year 46 390
-expect_year 50 300
+expect_year '--moves 42' 390
+expect_year '--moves 46' 390
+expect_year '--moves 50' 300
+expect_year '--grade easy' 350
 
 # The largest sheets are full, and don't take long.
-for difficulty in '' '--grade expert' '--moves 7' '--moves 36' '--moves 51'; do
+for difficulty in '' '--grade easy' '--grade expert' '--moves 7' '--moves 36' '--moves 51'; do
   puzzles 10 $difficulty --count 100 --seed 1 > list
   expect_different 100
 done
