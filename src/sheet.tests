@@ -71,18 +71,43 @@ test "a mixed sheet has every grade, and its seed decides it" {
   expect choose(edit table, :mixed, 4, 2) != puzzles
 }
 
-// A year of weekly sheets has at least three quarters as many different puzzles as it would if
-// each sheet were drawn from a hat that held every position of the distance.
-fn expect_varied_year(edit table: Table, distance: Int) {
-  (weeks, count) = (52, 8)
-  var seen = Set<Position>()
-  for seed in 0..weeks {
-    for puzzle in choose(edit table, :moves(distance), count, seed) { seen.add(puzzle.position) }
-  }
+test "a mixed sheet has as many of each grade as an even spread of distances" {
+  (goal, count, expected) = each(
+    ("123/45.", 1, [0, 0, 1, 0]),
+    ("123/45.", 7, [2, 1, 2, 2]),
+    ("123/45.", 8, [2, 2, 2, 2]),
+    ("123/45.", 100, [23, 25, 23, 29]),
+    ("AAB...", 8, [2, 2, 1, 3]),
+    ("AAB...", 12, [3, 2, 3, 4]),
+    ("AAB...", 100, [3, 6, 6, 4]),
+  )
+  var table = table_for(goal)
+  grades = choose(edit table, :mixed, count, each(1, 2))
+    .map(puzzle => grade_of(puzzle.solution.size, table.levels.size - 1))
+  expect Grade.all.map(grade => grades.count(other => other == grade)) == expected
+}
 
-  available = F64(table.levels[distance].count)
-  from_hat = available * (1.0 - (1.0 - F64(count) / available).powi(weeks))
-  expect F64(seen.size) >= 0.75 * from_hat
+// In each grade, a year of weekly sheets has at least three quarters as many different puzzles as
+// it would if they were drawn from a hat that held all those that suit. If that's 1,000 or more,
+// none is on more than eight sheets.
+fn expect_varied_year(edit table: Table, difficulty: Difficulty, count: PuzzleCount = 8) {
+  (weeks, hardest) = (52, table.levels.size - 1)
+  var year = List<Puzzle>()
+  for seed in 0..weeks { year.append(choose(edit table, difficulty, count, seed)) }
+  for grade, puzzles in year.group_by(puzzle => grade_of(puzzle.solution.size, hardest)) {
+    var sheets_with = Map<Position, Int>()
+    for puzzle in puzzles { sheets_with.increment(puzzle.position) }
+    available = List
+      .filled_by(hardest + 1, distance => distance)
+      .filter(distance => suits(difficulty, distance, hardest))
+      .filter(distance => suits(:grade(grade), distance, hardest))
+      .sum(distance => Int(table.levels[distance].count))
+
+    weekly_chance = F64(puzzles.size) / F64(weeks * available)
+    from_hat = F64(available) * (1.0 - (1.0 - weekly_chance).powi(weeks))
+    expect F64(sheets_with.size) >= 0.75 * from_hat
+    expect available < 1000 or sheets_with.all((_, sheets) => sheets <= 8)
+  }
 }
 
 // Tries the middle and the last of the distances that have more positions than a sheet can.
@@ -92,8 +117,8 @@ fn expect_varied_sheets(goal: Str, rules: Rules = Rules {}) {
     .filled_by(table.levels.size, distance => distance)
     .filter(distance => table.levels[distance].count > 100)
   last = crowded.last() else return
-  expect_varied_year(edit table, crowded[crowded.size / 2])
-  expect_varied_year(edit table, last)
+  expect_varied_year(edit table, :moves(crowded[crowded.size / 2]))
+  expect_varied_year(edit table, :moves(last))
 }
 
 test "different seeds draw widely on a distance's positions" {
@@ -122,6 +147,14 @@ test "they do where a goal line leaves many games that no moves join" {
     ("1HHJJLLL234..", Rules { sizes, placed: ['1'] }),  // They do in a corridor too.
   )
   expect_varied_sheets(goal, rules)
+}
+
+test "different seeds draw widely on each grade, whether or not it was asked for" {
+  set_time_limit(480s)
+  var table = table_for(model.drawn_goal(each(0..10), limit: 50_000))
+  expect_varied_year(edit table, :mixed, count: 8)
+  expect_varied_year(edit table, :grade(:easy), count: 8)
+  expect_varied_year(edit table, :grade(:expert), count: 12)
 }
 
 test "a header whose example is too easy, or can't be solved, gives no sheet" {
