@@ -44,8 +44,13 @@ None.
   a puzzle can come again by chance. The same table, options and seed give the same sheet. A goal line can
   leave many games that no moves join. A distance's puzzles then come from at most 100 of those, with the
   tiles that the goal leaves free shuffled among others of their size.
-- On the 3 by 4 puzzle, 52 sheets of eight have at least 390 different puzzles at 42 moves or at 46,
-  and 300 at 50. A sheet of eight takes under two seconds there, and one of 100 under ten.
+- A sheet without `--grade` or `--moves` has as many puzzles of each grade as an even spread over the
+  distances would. Within a grade, each puzzle has about the same chance, so rare distances seldom come.
+- A year is 52 sheets, with seeds 0 to 51. In a grade with 1,000 puzzles or more, none is on more than
+  eight of a year's sheets of eight or twelve.
+- With sheets of eight, a year of the 3 by 4 puzzle has at least 390 different puzzles at 42 moves or at
+  46, 300 at 50, and 350 in the easy grade. Klotski's expert grade has 350. On those boards, a sheet of
+  eight takes under two seconds, and one of 100 under ten.
 - A sheet is 72 columns wide, but a very wide board, or a long list of the goal's labels, is printed
   past them.
 - Spacing and comments in a board's file don't matter, nor does the order of its size and goal lines, or

@@ -108,6 +108,7 @@ These are the other commands:
 - `solve` lists a whole shortest solution.
 - `sheet` prints eight puzzles, from easy to expert, or `--count` of them, up to 100. `--grade` (easy,
   medium, hard or expert) or `--moves` chooses one difficulty. `--answers` adds a page of solutions.
+  Any puzzle of a grade is about as likely as another, so ask for the rare hardest ones with `--moves`.
   To print a sheet again, give the same options and the `--seed` from its heading.
 - `check` checks every page of a table, and lists how many positions there are at each distance.
 

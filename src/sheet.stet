@@ -77,7 +77,7 @@ pub fn choose(
   }
 
   var rng = random.new(seed), puzzles = List<Puzzle>()
-  for distance in plan_distances(table.levels, difficulty, count) {
+  for distance in plan_distances(table.levels, difficulty, count, edit rng) {
     invariant table.follows(old table) and are_different(puzzles)
 
     position = fresh_position(edit table, distance, puzzles, edit rng)
@@ -89,8 +89,14 @@ pub fn choose(
   puzzles
 }
 
-// Spreads the puzzles evenly over the difficulty's distances, as far as each has positions left.
-fn plan_distances(levels: [Level], difficulty: Difficulty, count: PuzzleCount) -> List<Int> {
+// An even spread decides how many puzzles each grade gets. Within a grade, each position has the
+// same chance, or the few at its rarest distances would come again every week.
+fn plan_distances(
+  levels: [Level],
+  difficulty: Difficulty,
+  count: PuzzleCount,
+  edit rng: Rng,
+) -> List<Int> {
   claim every distance in result { has_difficulty(difficulty, distance, levels.size - 1) }
 
   hardest = levels.size - 1
@@ -98,17 +104,31 @@ fn plan_distances(levels: [Level], difficulty: Difficulty, count: PuzzleCount) -
     .filled_by(hardest, index => index + 1)
     .filter(distance => difficulty.admits(distance, hardest))
   var planned = List<Int>()
+  for spread in spread_evenly(levels, admitted, count) {
+    alike = admitted.filter(distance => grade_of(distance, hardest) == grade_of(spread, hardest))
+    drawn = rng.weighted(alike.map(distance => F64(positions_left(levels, distance, planned))))
+      else panic("the spread asks no grade for more puzzles than it has")
+    planned.push(alike[drawn])
+  }
+
+  planned.sorted()
+}
+
+// Spreads the puzzles over the distances, as far as each has positions left.
+fn spread_evenly(levels: [Level], admitted: [Int], count: PuzzleCount) -> List<Int> {
+  var planned = List<Int>()
   for index in 0..count {
     middle_of_share = (2 * index + 1) * admitted.size / (2 * count)
-    with_room = admitted.filter(distance => {
-      planned.count(other => other == distance) < levels[distance].count
-    })
-
+    with_room = admitted.filter(distance => positions_left(levels, distance, planned) > 0)
     nearest = with_room.min_by(distance => (distance - admitted[middle_of_share]).abs()) else break
     planned.push(nearest)
   }
 
-  planned.sorted()
+  planned
+}
+
+fn positions_left(levels: [Level], distance: Int, planned: [Int]) -> Int {
+  levels[distance].count - planned.count(other => other == distance)
 }
 
 // How far to wander for each puzzle. It takes longer to get about on a board with more distances.
