@@ -4,6 +4,8 @@ set -eu
 
 fail() { echo "$1"; exit 1; }
 
+expect_text() { grep -qF -- "$1" out || fail "expected '$1', but got: $(cat out)"; }
+
 build() {
   cat > board
   "$PROGRAM" build board table > out
@@ -53,3 +55,29 @@ goal: K
 END
 expect_year '--grade expert' 350
 expect_full_sheet '--grade expert'
+
+# No moves join most of this board's positions.
+build <<'END'
+V V V V V
+V V V V V
+H H H H s
+H H H H s
+H H H H s
+R R H H .
+V = 2x1
+H = 1x2
+R = 1x2
+goal: R
+END
+expect_text '219,723 of 2,744,352 arrangements can be solved. The hardest takes 21 moves.'
+expect_year '--moves 1' 300
+expect_year '--moves 5' 300
+expect_year '--moves 10' 250
+expect_year '--grade medium --count 12' 550
+for difficulty in '' '--grade hard' '--moves 1' '--moves 12' '--moves 13'; do
+  expect_full_sheet "$difficulty"
+done
+
+"$PROGRAM" sheet board table --moves 21 --seed 3 > out
+test "$(grep '^|' out | tail -n 6 | tr -d ' |\n')" = HHHHVHHV.VVVVssVVsHHVHHHHVRRHH
+expect_text 'The board has no other puzzles like these.'
