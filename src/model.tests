@@ -261,3 +261,27 @@ pub fn drawn_game(seed: Int, limit: Int) -> (Text, Rules) {
   rng.shuffle(edit labels)
   (goal, Rules { ..rules, placed: labels.first_items(1 + rng.below(3)) })
 }
+
+// Draws a narrow board that's full of tiles of several sizes, with a goal line for one of them. Few
+// can pass each other, so it falls into many games that no moves join. Its pieces have up to
+// `limit` orders, and at least a quarter of that.
+pub fn drawn_crowd(seed: Int, limit: Int) -> (Text, Rules) {
+  var rng = random.new(seed)
+  loop {
+    (height, width) = [(1, 20), (1, 26), (2, 10), (2, 12), (3, 7)][rng.below(5)]
+    var goal = List.filled(height, "?".repeat(width)).join("/"), rules = Rules { placed: ['R'] }
+    for label in "BKRV".chars {
+      rules.sizes[label] = (1 + rng.below(min(height, 2)), 1 + rng.below(3))
+    }
+
+    for piece in ['R', '.'] + List.filled_by(20, _ => Char("BKV"[rng.below(3)])) {
+      goal = rng.choice(placings(goal, piece, rules.size_of(piece))) else goal
+    }
+
+    goal = goal.replace("?", "A")
+    rules.sizes.retain((label, _) => goal.contains("{label}"))
+    if arrangements(pieces_in(goal, rules), limit) is some(orders) and 4 * orders >= limit {
+      return (goal, rules)
+    }
+  }
+}

@@ -149,6 +149,14 @@ test "they do where a goal line leaves many games that no moves join" {
   expect_varied_sheets(goal, rules)
 }
 
+test "they do on crowded boards, whose games differ in more than their labels" {
+  set_time_limit(480s)
+  (goal, rules) = model.drawn_crowd(each(0..20), limit: 200_000)
+  expect_varied_sheets(goal, rules)
+  var table = table_for(goal, rules)
+  expect_varied_year(edit table, :mixed, count: 12)
+}
+
 test "different seeds draw widely on each grade, whether or not it was asked for" {
   set_time_limit(480s)
   var table = table_for(model.drawn_goal(each(0..10), limit: 50_000))
