@@ -41,16 +41,17 @@ None.
 - A sheet never has a solved position as a puzzle. If the board has fewer puzzles than were asked for,
   the sheet has them all, and says so.
 - Different seeds draw widely on a distance's positions, but a sheet doesn't know of earlier ones, so
-  a puzzle can come again by chance. The same table, options and seed give the same sheet. A goal line can
-  leave many games that no moves join. A distance's puzzles then come from at most 100 of those, with the
-  tiles that the goal leaves free shuffled among others of their size.
+  a puzzle can come again by chance. The same table, options and seed give the same sheet.
+- That holds even where a goal line leaves many games that no moves join, except at the very rare
+  distances that README.md describes.
 - A sheet without `--grade` or `--moves` has as many puzzles of each grade as an even spread over the
   distances would. Within a grade, each puzzle has about the same chance, so rare distances seldom come.
 - A year is 52 sheets, with seeds 0 to 51. In a grade with 1,000 puzzles or more, none is on more than
   eight of a year's sheets of eight or twelve.
 - With sheets of eight, a year of the 3 by 4 puzzle has at least 390 different puzzles at 42 moves or at
-  46, 300 at 50, and 350 in the easy grade. Klotski's expert grade has 350. On those boards, a sheet of
-  eight takes under two seconds, and one of 100 under ten.
+  46, 300 at 50, and 350 in the easy grade. Klotski's expert grade has 350. The crowded board in
+  test/years.sh has 300 at 1 move or at 5, and 250 at 10. On those boards and the 3 by 3 puzzle, a sheet
+  of eight takes under two seconds, and one of 100 under ten.
 - A sheet is 72 columns wide, but a very wide board, or a long list of the goal's labels, is printed
   past them.
 - Spacing and comments in a board's file don't matter, nor does the order of its size and goal lines, or
@@ -67,12 +68,12 @@ None.
   position that's just as far, gets no hint, in the same words as one that's hemmed in.
 - A position with too many or too few of a label is refused with a count of tiles, and not of squares.
 - A hint reads the pages along a whole solution, and a sheet those that it comes across, which can be
-  anywhere even for easy puzzles. Damage to one of those stops the command with nothing printed.
-  Damage elsewhere doesn't, unless it's in the header or changes the file's size. A hint reads the
-  same pages with `--tile` as without it.
+  anywhere even for easy puzzles. With a goal line, a sheet usually reads every page. Damage to a page
+  that's read stops the command with nothing printed. Damage elsewhere doesn't, unless it's in the header
+  or changes the file's size. A hint reads the same pages with `--tile` as without it.
 - The checks catch accidents. A table that's forged on purpose needs no defence.
 - Besides its marks, a table keeps the number of positions at each distance and up to 100 examples of
-  each, from which a sheet sets out to find others. That's why a sheet has at most 100 puzzles.
+  each, from which a sheet can set out to find others. That's why a sheet has at most 100 puzzles.
 - `build` may replace another board's table, without asking.
 - `build` replaces only an empty file, or one that has a zero byte and whose first line is
   `slide table 1`, as a table's is. It looks before the search, and again just before the new table is

@@ -112,6 +112,11 @@ These are the other commands:
   To print a sheet again, give the same options and the `--seed` from its heading.
 - `check` checks every page of a table, and lists how many positions there are at each distance.
 
+One kind of board can still repeat its puzzles more than chance would: a large, crowded one with a goal
+line, at a very rare distance whose positions lie in over 100 games that no moves join. Very rare means
+under about one in a thousand of the solvable positions, which `check` shows. Such a distance's puzzles
+come from just 100 of its games, with the free tiles shuffled among others of their size.
+
 | Exit code | Meaning |
 |-|-|
 | 1 | The position can't be solved, there's no hint for that `--tile`, or the board has no puzzles of that difficulty. |
@@ -165,10 +170,10 @@ Only tested:
   distance. So is what rests on them: the hardest position's moves, from which the grades are measured,
   and that a sheet is as full as it can be. The counts match the model's, the known figures for Klotski
   and the 3 by 3 and 3 by 4 puzzles, and a formula for a corridor of 64 squares.
-- That sheets vary. A year of them has at least three quarters as many different puzzles as a draw
-  from a hat would give, on generated boards, on awkward ones and on the 3 by 4 puzzle. Of boards with
-  sizes or a goal line, that's tested on just a ring and a corridor. A crowded board with a goal line
-  can repeat far more often, as REVIEWS.md shows.
+- That sheets vary. By distance, by grade or mixed, a year of them has at least three quarters as many
+  different puzzles as a draw from a hat would give. Where the hat has 1,000 or more, none is on more
+  than eight sheets. That's tested on generated boards, awkward ones and crowded ones with goal lines,
+  and NOTES.md's figures are tested on their own boards.
 - That a command which needs a damaged page, or is given another board's table or one of the wrong
   size, prints nothing and exits with 3. Each page of a table is damaged in turn.
 - That a build which is killed, loses power or meets a failing disk leaves the old table or the new.

@@ -812,6 +812,19 @@ test "damage along any puzzle's answer stops a sheet, and none changes it" with 
   })
 }
 
+test "a sheet that draws from the whole table is stopped by damage to any page" with scenarios {
+  set_time_limit(120s)
+  damage = each(Damage.all)
+  with_table_from("1 2 3 4 5 6 7 .\ngoal: 4", () => {
+    table = read_file_bytes("table") else panic("the table was built")
+    expect run_command("sheet board table --seed 1").exit_code == 0
+    for number in 0..table.size / page_size {
+      write_damaged(table, number, damage)
+      expect run_command("sheet board table --seed 1") == damaged(number, damage)
+    }
+  })
+}
+
 test "whatever stops a build, the table is the old one or the new one" with scenarios {
   with_table(() => {
     check_all_or_nothing("build twins table", reads: ["check five table", "check twins table"])

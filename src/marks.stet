@@ -48,6 +48,50 @@ inline fn with_mark(byte: u8, slot: Size, mark: Mark) -> u8 {
 
 fn shift_for(place: Size) -> Int { 2 * (place % marks_per_byte) }
 
+// These two take whole words of eight bytes, as a page's payload is.
+pub fn count_marks(packed: [u8], mark: Mark) -> Size {
+  require packed.size % 8 == 0
+
+  var count: Size = 0
+  for word in 0..packed.size / 8 { count += matches_in(packed, word, mark).count_ones() }
+  count
+}
+
+// The place that has this mark, and has `earlier` such places before it.
+pub fn find_mark(packed: [u8], mark: Mark, earlier: Size) -> Size? {
+  require packed.size % 8 == 0
+
+  var left = earlier
+  for word in 0..packed.size / 8 {
+    var matches = matches_in(packed, word, mark)
+    if left < matches.count_ones() {
+      for _ in 0..left { matches &= matches - 1 }
+      return 8 * marks_per_byte * word + matches.trailing_zeros() / 2
+    }
+
+    left -= matches.count_ones()
+  }
+
+  none
+}
+
+const low_bits: u64 = 0x5555_5555_5555_5555
+
+// Sets the lower bit of each of the word's places that has this mark.
+inline fn matches_in(packed: [u8], word: Size, mark: Mark) -> u64 {
+  same = ~(packed.load_le64(8 * word) ^ (low_bits * u64(mark)))
+  same & (same >> 1) & low_bits
+}
+
+test "marks are counted and found a word at a time as they are one by one" (packed: [u8; 24]) {
+  mark: Mark = each(0, 1, 2, unreachable)
+  places = List.filled_by(96, place => place).filter(place => mark_at(packed, place) == mark)
+  expect count_marks(packed, mark) == places.size
+  for earlier in 0..=places.size {
+    expect find_mark(packed, mark, earlier) == places.get(earlier)
+  }
+}
+
 test "marks are packed from the lowest bits up" {
   var packed = all_unreachable(5)
   for distance in 0..3 { set_mark(edit packed, distance, mark_for(distance)) }

@@ -2,6 +2,7 @@
 import random { Rng }
 import ./board { Board }
 import ./distances { solves, takes }
+import ./hat { Hat, moves_to_solve_all }
 import ./moves { Move }
 import ./numbering { Position }
 import ./search { Level, examples_per_level }
@@ -76,11 +77,11 @@ pub fn choose(
     }
   }
 
-  var rng = random.new(seed), puzzles = List<Puzzle>()
+  var rng = random.new(seed), hat = Hat.new(), puzzles = List<Puzzle>()
   for distance in plan_distances(table.levels, difficulty, count, edit rng) {
     invariant table.follows(old table) and are_different(puzzles)
 
-    position = fresh_position(edit table, distance, puzzles, edit rng)
+    position = fresh_position(edit table, edit hat, distance, puzzles, edit rng)
     solution = solver.solve(edit table, position) else fail BadTable.inconsistent
     if solution.size != distance { fail BadTable.inconsistent }
     puzzles.push(Puzzle { position, solution })
@@ -131,13 +132,60 @@ fn positions_left(levels: [Level], distance: Int, planned: [Int]) -> Int {
   levels[distance].count - planned.count(other => other == distance)
 }
 
-// How far to wander for each puzzle. It takes longer to get about on a board with more distances.
+// How many moves to spend on finding a puzzle. A board with more distances takes longer to get
+// about.
 fn steps_per_puzzle(levels: [Level]) -> Size { 10_000 + 50 * levels.size }
+
+fn fresh_position(
+  edit table: Table,
+  edit hat: Hat,
+  distance: Size,
+  taken: [Puzzle],
+  edit rng: Rng,
+) -> Position {
+  claim table.follows(old table)
+  claim if succeeds { table.board.is_arrangement(result) }
+  claim if succeeds {
+    every puzzle in taken { puzzle.position != result }
+  }
+
+  if needs_hat(table, distance) and can_afford_hat(table.levels, distance, taken) {
+    // A sound table takes a hundredth of these draws at most, on average.
+    for _ in 0..100 * steps_per_puzzle(table.levels) {
+      invariant table.follows(old table)
+
+      drawn = hat.draw(table, distance, edit rng)
+      if solver.solve(edit table, drawn)?.size == distance and is_fresh(drawn, taken) {
+        return drawn
+      }
+    }
+
+    fail BadTable.inconsistent
+  }
+
+  position_from_examples(edit table, distance, taken, edit rng)
+}
+
+// With a goal line, no moves may lead from a level's examples to the rest of it.
+fn needs_hat(table: Table, distance: Size) -> Bool {
+  table.board.placed is not none and table.levels[distance].count > examples_per_level
+}
+
+// The rarer a distance's fresh positions are, the more others are drawn and solved to find one.
+fn can_afford_hat(levels: [Level], distance: Size, taken: [Puzzle]) -> Bool {
+  fresh = positions_left(levels, distance, taken.map(puzzle => puzzle.solution.size))
+  moves_to_solve_all(levels, distance) <= fresh * steps_per_puzzle(levels)
+}
 
 // A mark doesn't tell a position's distance, so this begins at one of the level's examples. Unless
 // those are the whole level, it wanders off, and draws on all that it came to. Taking the last
 // would favor the few positions that lead off to other parts of the game.
-fn fresh_position(edit table: Table, distance: Size, taken: [Puzzle], edit rng: Rng) -> Position {
+fn position_from_examples(
+  edit table: Table,
+  distance: Size,
+  taken: [Puzzle],
+  edit rng: Rng,
+) -> Position {
   claim table.follows(old table)
   claim if succeeds { table.board.is_arrangement(result) }
   claim if succeeds {
@@ -157,8 +205,8 @@ fn fresh_position(edit table: Table, distance: Size, taken: [Puzzle], edit rng: 
   if is_fresh(shuffled, taken) { shuffled } else { found }
 }
 
-// With a goal line, no moves may lead from the examples to most of their level. But tiles of one
-// size that the goal leaves free can change places, and the distance stays the same.
+// Tiles of one size that the goal leaves free can change places, and the distance stays the same.
+// That may lead to a game that has no example.
 fn shuffle_free_tiles(board: Board, position: Position, edit rng: Rng) -> Position {
   proved require board.is_arrangement(position)
   claim board.is_arrangement(result)

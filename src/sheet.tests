@@ -58,7 +58,7 @@ test "a sheet stays exact when the tiles that its goal leaves free change places
 }
 
 test "the seed decides a sheet from a large level too" {
-  var table = table_for("1234/567.")
+  var table = table_for("1234/567.", each(Rules {}, Rules { placed: ['1', '2', '3'] }))
   puzzles = choose(edit table, :moves(20), 8, 1)
   expect choose(edit table, :moves(20), 8, 1) == puzzles
 }
@@ -147,6 +147,25 @@ test "they do where a goal line leaves many games that no moves join" {
     ("1HHJJLLL234..", Rules { sizes, placed: ['1'] }),  // They do in a corridor too.
   )
   expect_varied_sheets(goal, rules)
+}
+
+// These boards are too small to have a distance that the hat can't afford, so this goes round it.
+test "without the hat, a distance's puzzles are still exact, and vary with the free tiles" {
+  set_time_limit(120s)
+  sizes = Map.of_pairs([('H', (1, 2)), ('J', (1, 2)), ('L', (1, 3))])
+  (goal, rules, distance) = each(
+    ("1HH/JJ2/3..", Rules { sizes: sizes.filter((label, _) => label != 'L'), placed: ['1'] }, 2),
+    ("123/4#5/67.", Rules { placed: ['1'] }, 10),
+    ("1HHJJLLL234..", Rules { sizes, placed: ['1'] }, 2),
+  )
+  var table = table_for(goal, rules), rng = random.new(1)
+  distances = model.distances(goal, rules)
+  drawn = List.filled_by(416, _ => position_from_examples(edit table, distance, [], edit rng))
+  expect drawn.all(position => distances[in_model_form(table.board, position)] == distance)
+
+  available = F64(table.levels[distance].count)
+  expect available > 100.0
+  expect F64(Set.of(drawn).size) >= 0.75 * available * (1.0 - (1.0 - 1.0 / available).powi(416))
 }
 
 test "they do on crowded boards, whose games differ in more than their labels" {

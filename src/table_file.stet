@@ -17,7 +17,7 @@ part proofs/table_file
 // Change the version if places or pages are ever laid out differently.
 const signature = "slide table 1\n"
 const header_at = signature.size + 4
-const marks_per_page = payload_size * marks_per_byte
+pub const marks_per_page = payload_size * marks_per_byte
 
 data Header { board: Text, levels: List<Level> }
 
@@ -272,6 +272,9 @@ pub fn Table.mark(edit self, place: Size) -> Mark {
   payload = @checked.get_or_insert_by(number, () => @pages.payload(number))
   mark_at(payload, place % marks_per_page)
 }
+
+// One page's worth of packed marks. It isn't kept, since a caller may go through them all.
+pub fn Table.page_of_marks(self, index: Size) -> List<u8> { @pages.payload(@header_pages + index) }
 
 pub fn Table.check_every_page(self) {
   for number in 0..@page_count { _ = @pages.payload(number) }
