@@ -22,3 +22,13 @@ expect_ring() {
 expect_ring '. B C D D' '4,032 of 457,470,720 arrangements can be solved. The hardest takes 2,016 moves.'
 expect_ring '. . B C D' '124,992 of 457,470,720 arrangements can be solved.'
 expect_ring '. . . B C' '2,541,504 of 152,490,240 arrangements can be solved.'
+
+# With a goal line, this ring's search takes minutes, so a mistyped folder has to be found first.
+sed -i '1s/^. . . B C/. . B C D/' board
+echo 'goal: B' >> board
+status=0
+(ulimit -t 2; "$PROGRAM" build board no/table) > out 2> error || status=$?
+test "$status" -eq 2 || { echo "a missing folder gave exit code $status"; exit 1; }
+test ! -s out
+test ! -e no
+grep -qxF 'slide: "no/table": no such file or folder' error
