@@ -111,6 +111,9 @@ fn build(board: Board, table: cli.File) -> Text {
     written_for == board and search.has_true_marks(board, survey.marks)
   }
 
+  // No search is wasted on a place where a save hasn't been tried.
+  claim before search.explore(_) { io.save_with called }
+
   // What's replaced was looked at after all the slow work, and not only before it.
   claim if succeeds {
     after table_file.write returned _ { may_replace returned true }

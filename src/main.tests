@@ -1,4 +1,5 @@
 // These tests run the real main on a simulated machine.
+import file_details
 import random
 import sim
 import tasks
@@ -833,6 +834,37 @@ test "whatever stops a build, the table is the old one or the new one" with scen
 
 fn file_names() -> List<Text> {
   scenarios.main_host().edit_disk(disk => disk.files.keys().sorted())
+}
+
+// Its search would take far longer than a test may.
+const endless = "1 2 3 4\n5 6 7 8\n9 10 11 .\n"
+
+test "a place where no table can be saved is refused before the search" with scenarios {
+  (name, reason) = each(
+    ("no/table", "no such file or folder"),
+    ("open/no/table", "no such file or folder"),
+    ("five/table", "it isn't a folder"),
+    ("shut/new", "access is denied"),
+    ("shut/table", "access is denied"),
+    ("open/read_only", "access is denied"),
+  )
+  with_table(() => {
+    table = read_file_bytes("table") else panic("the table was built")
+    write_file("endless", endless)
+    write_file("bad", "1 2 3\n")
+    write_file("shut/table", table)
+    write_file("open/read_only", table)
+    scenarios.main_host().run_function(() => {
+      file_details.chmod("shut", 0o555)
+      file_details.chmod("open/read_only", 0o444)
+    })
+
+    names = file_names()
+    expect run_command("build endless {name}") == refuses(2, "\"{name}\": {reason}")
+    expect run_command("build bad {name}")
+      == refuses(2, "the board has no gap to slide into. Mark one with a dot")
+    expect file_names() == names
+  })
 }
 
 test "Ctrl-C while the table is being saved leaves no hidden file" with scenarios {
