@@ -78,6 +78,8 @@ None.
 - `build` replaces only an empty file, or one that has a zero byte and whose first line is
   `slide table 1`, as a table's is. It looks before the search, and again just before the new table is
   synced and takes the name. A table whose first bytes are damaged has to be deleted by hand.
+- A build that can't begin a save, as in a folder that's missing or can't be written in, is refused
+  before the search, and leaves nothing. A mistake in the board is reported first.
 - Ctrl-C stops a build within a second or two, even during the search. The build prints nothing, and
   ends by the signal. If the table is already being synced, that finishes first, and the table stays.
 - While it saves, a build heeds Ctrl-C even if a script started it with `&`. Under `nohup` it outlives

@@ -179,6 +179,7 @@ Only tested:
 - That a build which is killed, loses power or meets a failing disk leaves the old table or the new.
 - That Ctrl-C, a request to terminate, a closed terminal or a failed write, at any step of a build,
   leaves no unfinished file.
+- That a folder which is missing or can't be written in is reported before the search.
 - That a build doesn't replace a file that isn't a table, even one that's saved while it searches.
   One that's saved under the table's name later still, as the finished table is synced, can be lost.
 - That a table's bytes are the same as in the first version, for one sample board.

@@ -106,6 +106,15 @@ fn refuse_overwrite(table: cli.File) {
   if not may_replace(table.path()) { fail WouldOverwrite { name: table.text() } }
 }
 
+type Abandoned {}
+
+// Begins a save and gives it up, so this fails just as the real one would, and changes nothing.
+fn try_saving(path: Path) {
+  stopping.with_signals_held(_ => {
+    io.save_with(path, _ => fail Abandoned {}) catch Abandoned(_) {}
+  })
+}
+
 fn build(board: Board, table: cli.File) -> Text {
   claim before table_file.write(written_for, survey, _) {
     written_for == board and search.has_true_marks(board, survey.marks)
@@ -120,9 +129,10 @@ fn build(board: Board, table: cli.File) -> Text {
   }
 
   refuse_overwrite(table)
+  try_saving(table.path())
   survey = search.explore(board)
 
-  // Until now a signal could simply end the program. From here, the save has a file to remove.
+  // During the search a signal can simply end the program, but a save has a file to remove.
   stopping.with_signals_held(stop_if_asked => {
     io.save_with(table.path(), add => {
       _ = table_file.write(board, survey, page => {

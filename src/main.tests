@@ -566,11 +566,13 @@ test "a file is text only if it has no zero byte, however long it is" with scena
   expect_replaced_only_if_table(concat([text, [u8(0)]]))
 }
 
+// Of a build's file operations, if the table is new.
+const first_after_search = 8
+
 test "a file that's saved under the table's name during the search is kept" with scenarios {
   with_table(() => {
-    // The third file operation is the first after the search.
     (result, _) = sim.pause_at_file_operation(
-      3,
+      first_after_search,
       1m,
       () => run_command("build twins new"),
       _ => { write_file("new", "my notes") },
@@ -585,7 +587,7 @@ test "a file that's saved during a build is kept, but for the last instant" with
   before = each("missing", "empty", "table")
   with_table(() => {
     var refused = List<Int>(), lost = List<Int>()
-    for operation in 1..=20 {
+    for operation in 1..=40 {
       name = "file{operation}"
       if before == "empty" { write_file(name, "") }
       if before == "table" { expect run_command("build five {name}").exit_code == 0 }
@@ -597,7 +599,7 @@ test "a file that's saved during a build is kept, but for the last instant" with
       )
 
       if saved is none { break }
-      expect operation < 20  // So no operation is left out.
+      expect operation < 40  // So no operation is left out.
       if result.exit_code != 0 {
         expect result == refuses(2, "{name} isn't a table, so it wasn't replaced")
         expect read_file(name) == "my notes"
@@ -840,13 +842,14 @@ fn file_names() -> List<Text> {
 const endless = "1 2 3 4\n5 6 7 8\n9 10 11 .\n"
 
 test "a place where no table can be saved is refused before the search" with scenarios {
-  (name, reason) = each(
-    ("no/table", "no such file or folder"),
-    ("open/no/table", "no such file or folder"),
-    ("five/table", "it isn't a folder"),
-    ("shut/new", "access is denied"),
-    ("shut/table", "access is denied"),
-    ("open/read_only", "access is denied"),
+  in_shut_folder = " (it's writable, but its replacement couldn't be created in the same folder)"
+  (name, detail, reason) = each(
+    ("no/table", "", "no such file or folder"),
+    ("open/no/table", "", "no such file or folder"),
+    ("five/table", "", "it isn't a folder"),
+    ("shut/new", "", "access is denied"),
+    ("shut/table", in_shut_folder, "access is denied"),
+    ("open/read_only", "", "access is denied"),
   )
   with_table(() => {
     table = read_file_bytes("table") else panic("the table was built")
@@ -860,7 +863,7 @@ test "a place where no table can be saved is refused before the search" with sce
     })
 
     names = file_names()
-    expect run_command("build endless {name}") == refuses(2, "\"{name}\": {reason}")
+    expect run_command("build endless {name}") == refuses(2, "\"{name}{detail}\": {reason}")
     expect run_command("build bad {name}")
       == refuses(2, "the board has no gap to slide into. Mark one with a dot")
     expect file_names() == names
@@ -872,7 +875,7 @@ test "Ctrl-C while the table is being saved leaves no hidden file" with scenario
     names = file_names()
     process = scenarios.start_command("build twins new")
     _ = sim.pause_at_file_operation(
-      6,
+      first_after_search + 3,
       1m,
       () => process.wait_for_exit(1m),
       _ => {
@@ -930,8 +933,8 @@ test "a signal at any step stops a build tidily, even if it's sent again" with s
       expect (exit_code, process.stdout()) == (128 + signal.number, "")
     }
 
-    // The third operation begins the save. A signal by then mustn't wait for the table to be done.
-    if operation <= 3 { expect read_file_bytes(name) != read_file_bytes("whole") }
+    // A signal that comes by the time the save begins mustn't wait for the table to be done.
+    if operation <= first_after_search { expect read_file_bytes(name) != read_file_bytes("whole") }
     sent is not none
   }))
 }

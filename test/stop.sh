@@ -40,6 +40,6 @@ for signal in INT TERM HUP; do
   stop_build "$signal"
 
   start_build row
-  while test -z "$(ls -A tables)"; do kill -0 $!; done
+  while test -z "$(find tables -type f -size +0 2> /dev/null)"; do kill -0 $!; done
   stop_build "$signal"
 done
