@@ -43,3 +43,25 @@ for signal in INT TERM HUP; do
   while test -z "$(find tables -type f -size +0 2> /dev/null)"; do kill -0 $!; done
   stop_build "$signal"
 done
+
+# Starts a build, and suspends it once so many hidden files are being written.
+suspend_saving() {
+  "$PROGRAM" build row tables/table > out &
+  while test "$(find tables -name '.*' -size +0 2> /dev/null | wc -l)" -lt "$1"; do kill -0 $!; done
+  kill -s STOP $!
+}
+
+# Two builds are saving, and the later is killed. Its file is gone after the next build.
+rm -rf tables
+mkdir tables
+suspend_saving 1
+earlier=$!
+trap 'kill -s KILL "$earlier"' EXIT
+suspend_saving 2
+kill -s KILL $!
+wait $! || true
+kill -s CONT "$earlier"
+wait "$earlier"
+trap - EXIT
+"$PROGRAM" build row tables/table > out
+test "$(ls -A tables)" = table || fail "a killed build left $(ls -A tables)"
