@@ -948,6 +948,60 @@ test "a disk that fails at any step stops a build tidily" with scenarios {
   }))
 }
 
+// Each looks like what a build of `name` might leave, but no such build did.
+fn write_look_alikes(folder: Str, name: Str) {
+  short = name.first_bytes(100)
+  for file in [".{short}.txt", "{short}.saving~", ".{short}.1.saving~", ".{short}"] {
+    write_file(folder + file, "slide table 1\n\0")
+  }
+
+  write_file("{folder}.{short}.old.0123456789abcdef-2.saving~", "slide table 1\n\0")
+}
+
+test "however builds overlap and are killed, the next clears up after them and harms nothing" (
+  seed: Int,
+) with scenarios {
+  set_time_limit(120s)
+  var rng = random.new(seed)
+  long = "t".repeat(250)
+  (typed, folder, name) = [
+    ("table", "", "table"),
+    ("sub/a.table", "sub/", "a.table"),
+    ("link", "sub/", "a.table"),
+    (long[..], "", long[..]),
+  ][rng.below(4)]
+  with_table(() => {
+    write_file("sub/a.table", "")
+    scenarios.main_host().run_function(() => file_details.make_symlink("sub/a.table", "link"))
+    expect run_command("build five {typed}").exit_code == 0
+    write_look_alikes(folder, name)
+    names = file_names()
+
+    // With slow syncs, each save lasts while several more builds begin, or are killed.
+    scenarios.set_disk_fault(:slow(1s))
+    var running = List<scenarios.HostProcess>()
+    simulate(only: [], () => {
+      for _ in 0..12 {
+        if running.is_empty() or rng.below(3) > 0 {
+          running.push(scenarios.start_command("build twins {typed}"))
+        } else {
+          victim = running.remove(rng.below(running.size))
+          if victim.exit_code() is none { victim.signal(:kill) }
+        }
+
+        _ = tasks.sleep(Duration.from_ms(rng.below(200)))
+      }
+
+      for survivor in running {
+        expect (survivor.wait_for_exit(10m), survivor.stderr()) == (0, "")
+      }
+    })
+
+    expect run_command("build five {typed}") == builds(five_summary, five)
+    expect file_names() == names
+  })
+}
+
 test "two commands at once act as if one ran after the other" with scenarios {
   with_table(() => {
     check_concurrent("build twins table", each("build five table", "check five table"))
