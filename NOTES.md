@@ -23,6 +23,7 @@ None.
 10. A hint that's asked for with `--tile` never moves a tile with another label.
 11. A line that changes nothing, such as `A = 1x1` or a goal line that lists every label, doesn't make
     another board. A goal line that leaves out a label does, even if that tile could be nowhere else.
+12. Clearing up never removes the tutor's own files, or spoils a build that's still running.
 
 ## Other rules
 - A tile covers one square, unless a line such as `V = 2x1` gives its label a size. A move slides one
@@ -85,4 +86,7 @@ None.
 - While it saves, a build heeds Ctrl-C even if a script started it with `&`. Under `nohup` it outlives
   the terminal.
 - Only a forced kill or a power cut can leave a hidden, unfinished file beside the table. The next
-  build of that table removes it.
+  successful build of that table removes all such files, and leaves other tables' alone. One that can't
+  be removed, or is in a folder that can't be listed, stays, and the build still succeeds.
+- A hidden file is known by its name, such as `.table.77203729b376a83f-2.saving~`. Text under such a name
+  is kept, unless the save itself needs that very name.

@@ -104,7 +104,8 @@ These are the other commands:
     $ slide sheet boards/eight.txt eight.table --moves 10 --seed 42
     $ slide check boards/eight.txt eight.table
 
-- `build` won't replace a text file, and it's safe to stop it with Ctrl-C.
+- `build` won't replace a text file, and it's safe to stop it with Ctrl-C. If it's forcibly killed,
+  the next successful build of that table removes the hidden file that it left.
 - `solve` lists a whole shortest solution.
 - `sheet` prints eight puzzles, from easy to expert, or `--count` of them, up to 100. `--grade` (easy,
   medium, hard or expert) or `--moves` chooses one difficulty. `--answers` adds a page of solutions.
@@ -179,6 +180,8 @@ Only tested:
 - That a build which is killed, loses power or meets a failing disk leaves the old table or the new.
 - That Ctrl-C, a request to terminate, a closed terminal or a failed write, at any step of a build,
   leaves no unfinished file.
+- That the next successful build removes what killed builds of its table left, however many ran at once,
+  and that it leaves the tutor's files and running builds alone.
 - That a folder which is missing or can't be written in is reported before the search.
 - That a build doesn't replace a file that isn't a table, even one that's saved while it searches.
   One that's saved under the table's name later still, as the finished table is synced, can be lost.

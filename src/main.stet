@@ -4,6 +4,7 @@ import io
 import system
 import ./board { BadBoard, BadPosition, Board }
 import ./distances { has_no_closer_move, solves, takes }
+import ./leftovers
 import ./moves { Move, is_legal, is_move_of, slid }
 import ./report
 import ./rules { BadRule }
@@ -18,14 +19,15 @@ claim never uses files except [
   read_board,
   may_replace,
   io.save_with,
+  leftovers.remove_beside,
   io.open,
   io.File.size,
   table_file.has_signature,
   table_file.Pages.payload,
 ]
 
-// A file is only ever replaced whole.
-claim never uses files except [files.read, io.save_with]
+// A file is only ever replaced whole, and only what killed builds left is removed.
+claim never uses files except [files.read, io.save_with, leftovers.remove_beside]
 
 // Gives exact hints and graded sheets for small sliding puzzles.
 type Command =
@@ -144,6 +146,7 @@ fn build(board: Board, table: cli.File) -> Text {
     })
   })
 
+  leftovers.remove_beside(table.path())
   report.summary(survey.arrangements, survey.levels) + report.goal_as_read(board)
 }
 

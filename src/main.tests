@@ -1,5 +1,6 @@
 // These tests run the real main on a simulated machine.
 import file_details
+import io
 import random
 import sim
 import tasks
@@ -999,6 +1000,74 @@ test "however builds overlap and are killed, the next clears up after them and h
 
     expect run_command("build five {typed}") == builds(five_summary, five)
     expect file_names() == names
+  })
+}
+
+// The start of the hidden names that builds of `table` use.
+const hidden = ".table.77203729b376a83f"
+
+test "a build removes every leftover of its table, but no text" with scenarios {
+  with_table(() => {
+    write_file("{hidden}-3.saving~", "my notes")
+    write_file(".table.0123456789abcdef.saving~", "my\0photo")
+    write_file("{hidden}-4.saving~/inside", "")
+    names = file_names()
+    write_file("{hidden}-2.saving~", "")
+    write_file("{hidden}-500.saving~", "slide table 1\n\0")
+    expect run_command("build five table") == builds(five_summary, five)
+    expect run_command("check five table").exit_code == 0
+    expect file_names() == names and read_file("{hidden}-3.saving~") == "my notes"
+  })
+}
+
+// Does as a save that needs this name would, and returns its file if the name wasn't in use.
+fn take_hidden_name(path: Path) -> io.File? {
+  leftover = io.open_to_write(path)
+  if Disk.lock(leftover.handle, 1 << 62, 1, :exclusive) is not :done { return none }
+  io.remove(path)
+  file = io.create_new(path, replacing: none)
+  expect Disk.lock(file.handle, 1 << 62, 1, :exclusive) is :done
+  file
+}
+
+test "a save that takes a leftover's name, at any step of the clearing, keeps its file"
+    with scenarios {
+  with_table(() => {
+    for operation in 1..=60 {
+      write_file("{hidden}-2.saving~", "")
+      (result, taken) = sim.pause_at_file_operation(
+        operation,
+        1m,
+        () => run_command("build five table"),
+        _ => scenarios.main_host().run_function(() => take_hidden_name("./{hidden}-2.saving~")),
+      )
+
+      expect result == builds(five_summary, five)
+      in_use = taken else break
+      expect operation < 60  // So no operation is left out.
+      expect (read_file("{hidden}-2.saving~") is none) == (in_use is none)
+    }
+  })
+}
+
+test "a build reads its board from a hidden file beside the table, and keeps it" with scenarios {
+  with_table(() => {
+    board = "tables/.a.table.txt tables/a.table"
+    write_file("tables/.a.table.txt", "A . . . . . . . .\n")
+    expect run_command("build {board}") == builds(
+      "9 of 9 arrangements can be solved. The hardest takes 8 moves.",
+      "A . . . . . . . .\n",
+    )
+    expect run_command("sheet {board} --grade expert --count 3 --seed 5").stdout.ends_with("""
+      1. expert                2. expert
+      7 moves                  8 moves
+      +-------------------+    +-------------------+
+      | . . . . . . . A . |    | . . . . . . . . A |
+      +-------------------+    +-------------------+
+
+      The board has no other puzzles like these.
+
+      """)
   })
 }
 

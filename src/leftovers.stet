@@ -1,0 +1,62 @@
+// Removes the hidden files that killed builds of a table left. A save removes only one whose name
+// it needs. `file_changes.remove_temps` would take every other file's too, and the program would
+// have to be allowed to edit anything.
+import file_details
+import file_trees
+import io
+import system
+import unix { FileInfo }
+import ./page { page_size }
+
+// A save holds a lock on this byte of its hidden file for as long as it runs.
+const in_use_at = 1 << 62
+
+// The hidden name has at least this much of a long name.
+const long_name = 200
+
+// Whatever can't be removed is left for a later build, and is no reason for this one to fail.
+pub fn remove_beside(table: Path) {
+  _ = remove_each(table) catch io.Error(_) {}
+}
+
+fn remove_each(table: Path) {
+  path = file_details.resolve_link(table)  // A save goes where a link leads.
+  name = path.name() else panic("the table has just been saved under it")
+
+  // The runtime lets this handle reach only the table, and the names that its saves use.
+  :ok(handle) = FileInfo.open_parent(path, :manage) else return
+  folder = file_details.folder_of(io.File.of(handle, path.display()))
+  for found in io.list_names(path.parent() else ".") {
+    if is_hidden_name_for(system.raw_name_bytes(found), name.bytes) {
+      _ = remove_if_abandoned(folder, found) catch io.Error(_) {}
+    }
+  }
+}
+
+// Such a name is .NAME.NUMBERS.saving~
+fn is_hidden_name_for(found: [u8], name: [u8]) -> Bool {
+  if not (file_trees.is_unfinished(found) and found.ends_with(".saving~")) { return false }
+  kept = found[1..].cut_last('.').0.cut_last('.').0
+  kept == name or kept.size >= long_name and name.starts_with(kept)
+}
+
+fn remove_if_abandoned(folder: io.Folder, name: Str) {
+  // Nothing is removed while a build is writing it, or if it's text.
+  claim before io.Folder.remove(_, _) {
+    last Disk.lock returned :done and last is_text returned false
+  }
+
+  file = folder.open_to_write(name, create: false, durable: false)
+  if Disk.lock(file.handle, in_use_at, 1, :exclusive) is not :done or is_text(file) { return }
+
+  // Its build may have finished before the lock was taken, and a new one have taken the name.
+  named = file_details.metadata_in(folder, name) else return
+  if named.is_same_file(file_details.metadata_of(file)) { folder.remove(name, durable: false) }
+}
+
+// A table has a zero byte near its start, so text is the tutor's own, whatever it's called.
+fn is_text(file: io.File) -> Bool {
+  var start = [u8(0); page_size]
+  count = file.read_at(0, edit start)
+  count > 0 and not start[..count].has(0)
+}
