@@ -509,6 +509,19 @@ test "a board with too many arrangements is refused, and nothing is written" wit
   })
 }
 
+test "a board with large tiles is refused for its pieces' orders" with scenarios {
+  picture = "V V V V V\nV V V V V\nH H H H x\nH H H H y\nH H H H s\nR R H H .\n"
+  with_table(() => {
+    write_file("crowd", "{picture}V = 2x1\nH = 1x2\nR = 1x2\ngoal: R\n")
+    expect run_command("build crowd new") == refuses(
+      2,
+      "the board's pieces have more than 500,000,000 orders. "
+        + "Use fewer squares, or make more tiles look alike",
+    )
+    expect read_file_bytes("new") is none
+  })
+}
+
 test "a build doesn't replace a file that isn't a table" with scenarios {
   with_table(() => {
     expect run_command("build {each("five", "twins")} five")
