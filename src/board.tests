@@ -43,6 +43,24 @@ test "a board is accepted exactly when it's within the limit" (seed: Int) {
   }
 }
 
+test "a refusal counts arrangements only where each order of the pieces is one" (seed: Int) {
+  var rng = random.new(seed)
+  width = each(1, 2, 3)
+  pieces =
+    ['A', '.'] + List.filled_by(10 + rng.below(9), _ => Char(".ABCDEFGHIJKLMNO"[rng.below(16)]))
+  row = pieces.map(piece => "{piece} ".repeat(if piece == 'A' { width } else { 1 })).join("")
+  var reason = ""
+  _ = Board.parse("{row}\nA = 1x{width}") catch BadBoard(bad) { reason = "{bad}".cut('.').0 }
+  expect reason
+    == if model.arrangements(pieces, limit: 500_000_000) is not none {
+      ""
+    } else if width == 1 {
+      "the board has more than 500,000,000 arrangements"
+    } else {
+      "the board's pieces have more than 500,000,000 orders"
+    }
+}
+
 // So a table's header, which holds the description, tells its board from every other.
 test "a board reads back from its description" (seed: Int) {
   goal = model.drawn_goal(seed, limit: 500_000_000)
