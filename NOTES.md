@@ -33,6 +33,7 @@ None.
 - A goal line that lists every label is still shown, by `build` and on sheets.
 - A board has at most 500,000,000 orders of its pieces, where a large tile is one piece, and at most 64
   squares that aren't walls. `build` and `check` report the ways that the tiles can really be laid.
+  So a refusal speaks of orders if the board has large tiles, and otherwise of arrangements.
 - Size and goal lines may come anywhere, even between the picture's rows. `goal:` and a size's `x` are
   lower case. `K=2x2` and `goal:K` are refused, for want of spaces.
 - A puzzle's difficulty is the fewest moves that solve it.

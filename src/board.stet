@@ -50,6 +50,9 @@ pub type BadBoard =
   | no_gap
   | too_many_squares
   | too_many_arrangements
+  | too_many_orders
+
+const how_to_shrink = "Use fewer squares, or make more tiles look alike"
 
 pub BadBoard is Shown {
   fn text(self) -> Text {
@@ -65,8 +68,9 @@ pub BadBoard is Shown {
       :no_gap => "the board has no gap to slide into. Mark one with a dot"
       :too_many_squares => "the board has more than {max_squares} squares that aren't walls"
       :too_many_arrangements =>
-        "the board has more than {max_arrangements.with_commas()} arrangements. "
-          + "Use fewer squares, or make more tiles look alike"
+        "the board has more than {max_arrangements.with_commas()} arrangements. {how_to_shrink}"
+      :too_many_orders =>
+        "the board's pieces have more than {max_arrangements.with_commas()} orders. {how_to_shrink}"
     }
   }
 }
@@ -203,19 +207,25 @@ fn Board.of(
       thirteen_labels_are_too_many(pieces, labels)
     }
 
-    kinds.push(Kind.of(kind) else fail BadBoard.too_many_arrangements)
+    kinds.push(Kind.of(kind) else fail over_limit(given))
   }
 
   proof counting.names_do_not_matter(kinds, pieces)
   if labels.size == 1 { fail BadBoard.no_tile }
   if not kinds.has(gap) { fail BadBoard.no_gap }
-  places = Numbering.of(kinds) else fail BadBoard.too_many_arrangements
+  places = Numbering.of(kinds) else fail over_limit(given)
   placed = given.placed.map(listed => listed.map(label => kind_of(labels, label)).sorted())
   var shapes = [one_square; max_kinds]
   for label, shape in given.sizes { shapes[kind_of(labels, label)] = shape }
   tiles = Tiling.of(spots, shapes)
   goal = tiles.lay_out(kinds) else panic("the picture was divided into these pieces")
   Board { height, width, tiling: tiles, labels, goal, placed, numbering: places }
+}
+
+// With large tiles, some orders can't be laid, so the arrangements may be well within the limit.
+fn over_limit(given: Rules) -> BadBoard {
+  has_large_tiles = given.sizes.any((_, shape) => shape != one_square)
+  if has_large_tiles { :too_many_orders } else { :too_many_arrangements }
 }
 
 fn kind_of(labels: [Text], label: Str) -> Kind {

@@ -140,7 +140,7 @@ test "a size of one square doesn't change the board" {
 
 test "a large tile is one piece for the limit on arrangements, but not for that on squares" {
   expect Board.parse("A A B C D E F G H I J K .\nA = 1x2").numbering.size() == 479_001_600
-  expect Board.parse("A A B C D E F G H I J K . .\nA = 1x2") fails :too_many_arrangements
+  expect Board.parse("A A B C D E F G H I J K . .\nA = 1x2") fails :too_many_orders
   expect Board.parse("A ".repeat(63) + ".\nA = 1x63").numbering.size() == 2
   expect Board.parse("A ".repeat(64) + ".\nA = 1x64") fails :too_many_squares
 }
