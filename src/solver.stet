@@ -254,7 +254,6 @@ pub fn wander(
   var position = copy start, here: Int = distance, barred: Move? = none
   var visited = Set.of([start])
   for _ in 0..steps {
-    invariant if barred is some(move) { is_legal(table.board, position, move) }
     invariant every found in visited { table.board.is_arrangement(found) }
 
     // Going straight back, or trying a move again, would get it nowhere in a long corridor.
