@@ -44,8 +44,8 @@ None.
   the sheet has them all, and says so.
 - Different seeds draw widely on a distance's positions, but a sheet doesn't know of earlier ones, so
   a puzzle can come again by chance. The same table, options and seed give the same sheet.
-- That holds even where a goal line leaves many games that no moves join, except at the very rare
-  distances that README.md describes.
+- Sheets draw widely even where a goal line leaves many games that no moves join, except at the very
+  rare distances that README.md describes.
 - A sheet without `--grade` or `--moves` has as many puzzles of each grade as an even spread over the
   distances would. Within a grade, each puzzle has about the same chance, so rare distances seldom come.
 - A year is 52 sheets, with seeds 0 to 51. In a grade with 1,000 puzzles or more, none is on more than

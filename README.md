@@ -56,7 +56,7 @@ don't fit on the board, so `build` and `check` report fewer: Klotski has 65,880 
 On four cores, Klotski builds at once, or in about ten seconds if all ten tiles have different labels.
 The largest boards took up to a minute and a half without large tiles, and eight minutes for a nearly
 empty 8 by 8 board with one. They need about 260 MB of memory, and their tables are about 125 MB. A
-sheet of eight from them takes under a second, and one of 100 several seconds.
+sheet of eight from them takes up to about a second, and one of 100 several seconds.
 
 ## Use it
 
@@ -113,10 +113,11 @@ These are the other commands:
   To print a sheet again, give the same options and the `--seed` from its heading.
 - `check` checks every page of a table, and lists how many positions there are at each distance.
 
-One kind of board can still repeat its puzzles more than chance would: a large, crowded one with a goal
-line, at a very rare distance whose positions lie in over 100 games that no moves join. Very rare means
-under about one in a thousand of the solvable positions, which `check` shows. Such a distance's puzzles
-come from just 100 of its games, with the free tiles shuffled among others of their size.
+One kind of board can still repeat its puzzles more than chance would: a large one with a goal line, at a
+very rare distance whose positions lie in many games that no moves join, as they may if it's crowded. Very
+rare means roughly one in a thousand of the solvable positions or fewer, and `check` shows the counts.
+Such a distance's puzzles come from at most 100 of its games, with the free tiles shuffled among others
+of their size.
 
 | Exit code | Meaning |
 |-|-|
