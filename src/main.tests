@@ -1012,6 +1012,9 @@ test "however builds overlap and are killed, the next clears up after them and h
     })
 
     expect run_command("build five {typed}") == builds(five_summary, five)
+
+    // This also has the fake disk drop a removed file, which it lists without a name until then.
+    expect run_command("check five {typed}").exit_code == 0
     expect file_names() == names
   })
 }
