@@ -14,8 +14,8 @@ None.
 6. A puzzle on a sheet takes exactly as many moves as the sheet says, is on it only once, and never
    comes from a damaged page.
 7. A build that fails, or is stopped by Ctrl-C, a request to terminate or a closed terminal, leaves no
-   unfinished file under any name. However a build ends, the table's name has what it had before, or
-   the whole new table.
+   unfinished file under any name, except that a disk error just as a save begins can leave an empty
+   hidden one. However a build ends, the table's name has what it had before, or the whole new table.
 8. A build never replaces a text file, which is one that isn't empty and has no zero byte. Text that
    another program saves under the table's name during the build's final sync needs no protection.
 9. A large tile always moves whole: no hint, solution or sheet splits it, turns it, or puts it over a
@@ -86,7 +86,7 @@ None.
   ends by the signal. If the table is already being synced, that finishes first, and the table stays.
 - While it saves, a build heeds Ctrl-C even if a script started it with `&`. Under `nohup` it outlives
   the terminal.
-- Only a forced kill or a power cut can leave a hidden, unfinished file beside the table. The next
+- A forced kill, a power cut or rule 7's disk error can leave a hidden file beside the table. The next
   successful build of that table removes all such files, and leaves other tables' alone. One that can't
   be removed, or is in a folder that can't be listed, stays, and the build still succeeds.
 - A hidden file is known by its name, such as `.table.77203729b376a83f-2.saving~`. Text under such a name
