@@ -16,10 +16,25 @@ const five = "1 2 3\n4 5 .\n"
 const five_summary = "360 of 720 arrangements can be solved. The hardest takes 21 moves."
 const twins = "A A #\nB . .\n"
 
-// Runs a scene on a machine that has two boards, and a table for `five`.
-fn with_table(scene: fn()) {
-  scenarios.run(main, autostart: false, files: [("five", five), ("twins", twins)], () => {
+fn with_files(files: [(Str, [u8])], scene: fn()) {
+  scenarios.run(main, autostart: false, files: files, scene)
+}
+
+// The machine has the boards "five" and "twins", and no table.
+fn with_sample_boards(scene: fn()) { with_files([("five", five), ("twins", twins)], scene) }
+
+// It has those boards, and five's table in "table".
+fn with_five_built(scene: fn()) {
+  with_sample_boards(() => {
     expect run_command("build five table") == builds(five_summary, five)
+    scene()
+  })
+}
+
+// It has just this text in "board", and its table in "table".
+fn with_board_built(board_file: Str, scene: fn()) {
+  with_files([("board", board_file)], () => {
+    expect run_command("build board table").exit_code == 0
     scene()
   })
 }
@@ -56,7 +71,7 @@ fn each_reader(board: Str) -> Text {
 }
 
 test "a build replaces an old table, and check lists its distances" with scenarios {
-  with_table(() => {
+  with_five_built(() => {
     write_file("row", "A A . .")
     summary = "6 of 6 arrangements can be solved. The hardest takes 4 moves."
     expect run_command("build row table") == builds(summary, "A A . .\n")
@@ -76,8 +91,7 @@ test "a build replaces an old table, and check lists its distances" with scenari
 }
 
 test "a build shows a title that it took for a row" with scenarios {
-  with_table(() => {
-    write_file("board", "# Five puzzle\n{five}")
+  with_files([("board", "# Five puzzle\n{five}")], () => {
     expect run_command("build board table") == builds(
       "20,160 of 40,320 arrangements can be solved. The hardest takes 34 moves.",
       "     #   Five puzzle\n     1      2      3\n     4      5      .\n",
@@ -86,8 +100,7 @@ test "a build shows a title that it took for a row" with scenarios {
 }
 
 test "a build shows two pictures as one board" with scenarios {
-  with_table(() => {
-    write_file("board", "A B\n# .\n\nB A\n# .\n")
+  with_files([("board", "A B\n# .\n\nB A\n# .\n")], () => {
     expect run_command("build board table") == builds(
       "30 of 90 arrangements can be solved. The hardest takes 9 moves.",
       "A B\n# .\nB A\n# .\n",
@@ -96,8 +109,7 @@ test "a build shows two pictures as one board" with scenarios {
 }
 
 test "a build shows the goal without its comments and spacing" with scenarios {
-  with_table(() => {
-    write_file("board", "// Five puzzle\n1  2  3\n\n4  5  .\n")
+  with_files([("board", "// Five puzzle\n1  2  3\n\n4  5  .\n")], () => {
     expect run_command("build board new") == builds(five_summary, five)
     expect run_command("hint board new 123/4.5")
       == prints("Slide 5 left. That solves it.\n\n{five}")
@@ -105,7 +117,7 @@ test "a build shows the goal without its comments and spacing" with scenarios {
 }
 
 test "a hint gives one move, and a solution gives them all" with scenarios {
-  with_table(() => {
+  with_five_built(() => {
     expect run_command("hint five table '1 . 2/4 5 3'")
       == prints("Slide 2 left. That leaves 1 move.\n\n1 2 .\n4 5 3\n")
     expect run_command("hint five table 12./453")
@@ -116,7 +128,7 @@ test "a hint gives one move, and a solution gives them all" with scenarios {
 }
 
 test "a solved, impossible or mistyped position gets no move" with scenarios {
-  with_table(() => {
+  with_five_built(() => {
     command = "{each("hint", "solve")} five table"
     expect run_command("{command} 123/45.") == prints("This position is the goal already.\n")
     expect run_command("{command} 213/45.") == impossible()
@@ -125,8 +137,7 @@ test "a solved, impossible or mistyped position gets no move" with scenarios {
 }
 
 test "a sheet shows the goal, the puzzles and their answers" with scenarios {
-  with_table(() => {
-    write_file("row", "A . . #")
+  with_files([("row", "A . . #")], () => {
     expect run_command("build row table").exit_code == 0
     expect run_command("sheet row table --seed 7 --answers") == prints("""
       SLIDING PUZZLES (seed 7)
@@ -157,7 +168,7 @@ test "a sheet shows the goal, the puzzles and their answers" with scenarios {
 }
 
 test "a goal line places only some tiles" with scenarios {
-  with_table(() => {
+  with_five_built(() => {
     write_file("board", "{five}goal: 3 1\n")
     expect run_command("check board table") == refuses(3, "the table was made for another board")
     expect run_command("build board table") == builds(
@@ -176,7 +187,7 @@ test "a goal line places only some tiles" with scenarios {
 }
 
 test "a line that changes nothing doesn't make another board" with scenarios {
-  with_table(() => {
+  with_five_built(() => {
     write_file("board", five + each("1 = 1x1", "goal: 5 4 3 2 1"))
     expect run_command("hint board table 123/4.5")
       == prints("Slide 5 left. That solves it.\n\n{five}")
@@ -206,8 +217,7 @@ test "build and check count the ways to lay the tiles, and a build shows their s
       "Each A tile is 1 high and 2 wide.\n",
     ),
   )
-  with_table(() => {
-    write_file("board", picture + lines)
+  with_files([("board", picture + lines)], () => {
     expect run_command("build board table") == builds(summary, "{picture}\n{notes}")
     expect run_command("check board table").stdout.lines()[1] == summary
   })
@@ -216,7 +226,7 @@ test "build and check count the ways to lay the tiles, and a build shows their s
 test "Klotski gets hints, solutions and sheets" with scenarios {
   set_time_limit(120s)
   opening = "VKKV/VKKV/VHHV/VssV/s..s"
-  with_table_from("{klotski}{klotski_sizes}goal: K\n", () => {
+  with_board_built("{klotski}{klotski_sizes}goal: K\n", () => {
     expect run_command("check board table").stdout.contains("\n    0        6,795\n")
     expect advice("solve", opening).stdout.starts_with("The shortest solution takes 116 moves.")
     expect advice("hint", "VKKV/VKKV/VHHs/Vs.V/ss.V") == prints(
@@ -267,7 +277,7 @@ test "Klotski gets hints, solutions and sheets" with scenarios {
 test "Klotski gets hints about one tile" with scenarios {
   set_time_limit(120s)
   (midway, solved) = ("VsVV/V.VV/ssKK/VsKK/VHH.", "VVVV/VVVV/ssHH/sKKs/.KK.")
-  with_table_from("{klotski}{klotski_sizes}goal: K\n", () => {
+  with_board_built("{klotski}{klotski_sizes}goal: K\n", () => {
     expect hint_about("H", midway) == prints(
       "Slide H right. That leaves 40 moves.\n\nV s V V\nV . V V\ns s K K\nV s K K\nV . H H\n"
     )
@@ -285,21 +295,21 @@ test "Klotski gets hints about one tile" with scenarios {
 }
 
 test "a tile that can only slide farther from the goal gets no hint" with scenarios {
-  with_table_from(five, () => {
+  with_board_built(five, () => {
     expect hint_about("5", "123/4.5") == prints("Slide 5 left. That solves it.\n\n{five}")
     expect hint_about("4", "123/4.5") == no_hint("4")
   })
 }
 
 test "a tile whose move leaves the goal just as far gets no hint" with scenarios {
-  with_table_from("A . . C\ngoal: A", () => {
+  with_board_built("A . . C\ngoal: A", () => {
     expect hint_about("A", ".A.C") == prints("Slide A left. That solves it.\n\nA . . C\n")
     expect hint_about("C", ".A.C") == no_hint("C")
   })
 }
 
 test "--tile takes only a label, whether or not the position is solved or can be" with scenarios {
-  with_table_from("A C #\nD . #", () => {
+  with_board_built("A C #\nD . #", () => {
     for position in ["AC#/D.#", "AC#/.D#", "CA#/D.#"] {
       for word in [".", "#", "a", "E", "AC", " A", "", "-A"] {
         expect hint_about(word, position) == unknown_tile(word)
@@ -311,7 +321,7 @@ test "--tile takes only a label, whether or not the position is solved or can be
 test "only hint takes --tile" with scenarios {
   command =
     each("build five new", "solve five table 123/4.5", "sheet five table", "check five table")
-  with_table(() => {
+  with_five_built(() => {
     expect run_command("{command} --tile 5") == refuses(2, "unknown option --tile (see --help)")
   })
 }
@@ -330,20 +340,9 @@ test "a mistake in a rule names its line or label, and nothing is written" with 
     ("goal:", "line 3: the goal needs at least one label"),
     ("goal: 1 1", "line 3: the goal lists '1' twice"),
   )
-  with_table(() => {
-    write_file("board", five + lines)
+  with_files([("board", five + lines)], () => {
     expect run_command("build board new") == refuses(2, message)
     expect read_file_bytes("new") is none
-  })
-}
-
-// Runs a scene on a machine that has the goal's board and its table.
-fn with_table_for(goal: Str, scene: fn()) { with_table_from(spelled(goal), scene) }
-
-fn with_table_from(board_file: Str, scene: fn()) {
-  scenarios.run(main, autostart: false, files: [("board", board_file)], () => {
-    expect run_command("build board table").exit_code == 0
-    scene()
   })
 }
 
@@ -408,7 +407,7 @@ fn expect_true_advice(goal: Str, seed: Int, rules: Rules = Rules {}) {
     positions.push(model.shuffled(goal, edit rng, rules))
   }
 
-  with_table_from(spelled(goal, rules), () => {
+  with_board_built(spelled(goal, rules), () => {
     for position in positions {
       match distances.get(position) {
         none => expect advice("hint", position) == advice("solve", position) == impossible()
@@ -429,7 +428,7 @@ fn expect_true_advice(goal: Str, seed: Int, rules: Rules = Rules {}) {
 fn expect_true_sheet(goal: Str, count: Int, seed: Int, rules: Rules = Rules {}) {
   distances = model.distances(goal, rules)
   hardest = distances.values().max() else panic("the goal is always reached")
-  with_table_from(spelled(goal, rules), () => {
+  with_board_built(spelled(goal, rules), () => {
     result = run_command("sheet board table --answers --count {count} --seed {seed}")
     expect result.exit_code == if hardest == 0 { 1 } else { 0 }
     if hardest == 0 { return }
@@ -486,7 +485,7 @@ test "a yard with walls and look-alikes gets a true sheet of the largest size" w
 }
 
 test "a sheet has the chosen difficulty, or is refused" with scenarios {
-  with_table(() => {
+  with_five_built(() => {
     expect run_command("sheet five table --moves 9 --count 5").stdout.count("9 moves") == 5
     expect run_command("sheet five table --grade hard").stdout.count(". hard") == 8
     expect run_command("sheet five table --moves 22")
@@ -498,8 +497,7 @@ test "a sheet has the chosen difficulty, or is refused" with scenarios {
 }
 
 test "a board with too many arrangements is refused, and nothing is written" with scenarios {
-  with_table(() => {
-    write_file("fifteen", "1 2 3 4\n5 6 7 8\n9 10 11 12\n13 14 15 .")
+  with_files([("fifteen", "1 2 3 4\n5 6 7 8\n9 10 11 12\n13 14 15 .")], () => {
     expect run_command("build fifteen new") == refuses(
       2,
       "the board has more than 500,000,000 arrangements. "
@@ -511,8 +509,7 @@ test "a board with too many arrangements is refused, and nothing is written" wit
 
 test "a board with large tiles is refused for its pieces' orders" with scenarios {
   picture = "V V V V V\nV V V V V\nH H H H x\nH H H H y\nH H H H s\nR R H H .\n"
-  with_table(() => {
-    write_file("crowd", "{picture}V = 2x1\nH = 1x2\nR = 1x2\ngoal: R\n")
+  with_files([("crowd", "{picture}V = 2x1\nH = 1x2\nR = 1x2\ngoal: R\n")], () => {
     expect run_command("build crowd new") == refuses(
       2,
       "the board's pieces have more than 500,000,000 orders. "
@@ -523,7 +520,7 @@ test "a board with large tiles is refused for its pieces' orders" with scenarios
 }
 
 test "a build doesn't replace a file that isn't a table" with scenarios {
-  with_table(() => {
+  with_sample_boards(() => {
     expect run_command("build {each("five", "twins")} five")
       == refuses(2, "five isn't a table, so it wasn't replaced")
     expect read_file("five") == five
@@ -532,11 +529,7 @@ test "a build doesn't replace a file that isn't a table" with scenarios {
 
 test "a build doesn't replace a text file that begins as a table does" with scenarios {
   (board, notes) = ("slide table 1\n. . .\n", "slide table 1\nis the one for Tuesday.\n")
-  with_table(() => {
-    write_file("s.txt", board)
-    write_file("notes.txt", notes)
-    write_file("a.txt", "A . .\n")
-    write_file("empty.table", "")
+  with_files([("s.txt", board), ("notes.txt", notes), ("a.txt", "A . .\n")], () => {
     expect run_command("build s.txt s.txt")
       == refuses(2, "s.txt isn't a table, so it wasn't replaced")
     expect run_command("build a.txt notes.txt")
@@ -547,6 +540,8 @@ test "a build doesn't replace a text file that begins as a table does" with scen
       "120 of 120 arrangements can be solved. The hardest takes 8 moves.",
       "slide table     1\n    .     .     .\n",
     )
+
+    write_file("empty.table", "")
     expect run_command("build a.txt empty.table")
       == builds("3 of 3 arrangements can be solved. The hardest takes 2 moves.", "A . .\n")
   })
@@ -554,7 +549,7 @@ test "a build doesn't replace a text file that begins as a table does" with scen
 
 fn expect_replaced_only_if_table(contents: [u8]) {
   is_table = contents.starts_with("slide table 1\n") and contents.has(0)
-  scenarios.run(main, autostart: false, files: [("five", five), ("file", contents)], () => {
+  with_files([("five", five), ("file", contents)], () => {
     result = run_command("build five file")
     if contents.is_empty() or is_table {
       expect result == builds(five_summary, five)
@@ -584,7 +579,7 @@ test "a file is text only if it has no zero byte, however long it is" with scena
 const first_after_search = 8
 
 test "a file that's saved under the table's name during the search is kept" with scenarios {
-  with_table(() => {
+  with_sample_boards(() => {
     (result, _) = sim.pause_at_file_operation(
       first_after_search,
       1m,
@@ -599,7 +594,7 @@ test "a file that's saved under the table's name during the search is kept" with
 
 test "a file that's saved during a build is kept, but for the last instant" with scenarios {
   before = each("missing", "empty", "table")
-  with_table(() => {
+  with_sample_boards(() => {
     var refused = List<Int>(), lost = List<Int>()
     for operation in 1..=40 {
       name = "file{operation}"
@@ -630,7 +625,7 @@ test "a file that's saved during a build is kept, but for the last instant" with
 
 // `five`, as other editors save it.
 fn expect_same_board(contents: [u8]) {
-  with_table(() => {
+  with_five_built(() => {
     write_file("saved", contents)
     expect run_command("solve saved table 1.2/453") == run_command("solve five table 1.2/453")
   })
@@ -680,7 +675,7 @@ test "spaces, line ends and comments change no board or position" (seed: Int, wo
 
   // A comment may have any bytes but a zero and those that can begin a line end.
   comment = concat(["//", words.filter(byte => byte is not 0 | 0x0a..=0x0d | 0xc2 | 0xe2)])
-  with_table_for(goal, () => {
+  with_board_built(spelled(goal), () => {
     write_file("retyped", retyped(goal, comment, edit rng))
     expect run_command("build retyped again").exit_code == 0
     expect read_file_bytes("again") == read_file_bytes("table")
@@ -697,7 +692,7 @@ test "a build shows the goal that its table is for, however it was typed" (seed:
   goal = model.drawn_goal(seed, limit: 1000)
   var rng = random.new(seed)
   typed = retyped(goal, "// A . B", edit rng)
-  scenarios.run(main, autostart: false, files: [("board", typed)], () => {
+  with_files([("board", typed)], () => {
     output = run_command("build board table").stdout
     shown = output.cut_text("\n\nThe goal, as it was read:\n\n").1 else ""
     expect printed.position_in(shown.lines()) == goal
@@ -708,28 +703,28 @@ test "a build shows the goal that its table is for, however it was typed" (seed:
 }
 
 test "a table that's given in place of the board is refused" with scenarios {
-  with_table(() => {
+  with_five_built(() => {
     expect run_command(each("build table five", "check table five"))
       == refuses(2, "the board's file isn't plain text. Save it as UTF-8")
   })
 }
 
 test "a missing file is reported" with scenarios {
-  with_table(() => {
+  with_sample_boards(() => {
     expect run_command(each("build x table", "check five x"))
       == refuses(2, "\"x\": no such file or folder")
   })
 }
 
 test "another board's table supplies no answer" with scenarios {
-  with_table(() => {
+  with_five_built(() => {
     write_file("other", "2 1 3\n4 5 .")
     expect run_command(each_reader("other")) == refuses(3, "the table was made for another board")
   })
 }
 
 test "a table with a changed byte supplies no answer" (at: u16, change: u8) with scenarios {
-  with_table(() => {
+  with_five_built(() => {
     var contents = read_file_bytes("table") else panic("the table was built")
     contents[Int(at) % contents.size] ^= change % 255 + 1
     write_file("table", contents)
@@ -785,7 +780,7 @@ test "damage anywhere along a solution stops it, and damage elsewhere doesn't" w
   set_time_limit(120s)
   (command, exit_code) = each(("hint", 0), ("solve", 0), ("hint --tile A", 0), ("hint --tile C", 1))
   damage = each(Damage.all)
-  with_table_for(large, () => {
+  with_board_built(spelled(large), () => {
     table = read_file_bytes("table") else panic("the table was built")
     sheet = run_command("sheet board table --grade expert --count 1 --seed 1").stdout
     start = printed.cards_on(sheet, height: 3)[1].position
@@ -808,7 +803,7 @@ test "damage anywhere along a solution stops it, and damage elsewhere doesn't" w
 test "damage along any puzzle's answer stops a sheet, and none changes it" with scenarios {
   set_time_limit(120s)
   damage = each(Damage.all)
-  with_table_for(large, () => {
+  with_board_built(spelled(large), () => {
     table = read_file_bytes("table") else panic("the table was built")
     command = "sheet board table --count 3 --seed 1 --answers"
     sound = run_command(command)
@@ -832,7 +827,7 @@ test "damage along any puzzle's answer stops a sheet, and none changes it" with 
 test "a sheet that draws from the whole table is stopped by damage to any page" with scenarios {
   set_time_limit(120s)
   damage = each(Damage.all)
-  with_table_from("1 2 3 4 5 6 7 .\ngoal: 4", () => {
+  with_board_built("1 2 3 4 5 6 7 .\ngoal: 4", () => {
     table = read_file_bytes("table") else panic("the table was built")
     expect run_command("sheet board table --seed 1").exit_code == 0
     for number in 0..table.size / page_size {
@@ -843,7 +838,7 @@ test "a sheet that draws from the whole table is stopped by damage to any page" 
 }
 
 test "whatever stops a build, the table is the old one or the new one" with scenarios {
-  with_table(() => {
+  with_five_built(() => {
     check_all_or_nothing("build twins table", reads: ["check five table", "check twins table"])
   })
 }
@@ -865,7 +860,7 @@ test "a place where no table can be saved is refused before the search" with sce
     ("shut/table", in_shut_folder, "access is denied"),
     ("open/read_only", "", "access is denied"),
   )
-  with_table(() => {
+  with_five_built(() => {
     table = read_file_bytes("table") else panic("the table was built")
     write_file("endless", endless)
     write_file("bad", "1 2 3\n")
@@ -885,7 +880,7 @@ test "a place where no table can be saved is refused before the search" with sce
 }
 
 test "Ctrl-C while the table is being saved leaves no hidden file" with scenarios {
-  with_table(() => {
+  with_sample_boards(() => {
     names = file_names()
     process = scenarios.start_command("build twins new")
     _ = sim.pause_at_file_operation(
@@ -931,7 +926,7 @@ fn expect_tidy_builds(name: Str, try_build: fn(Int) -> Bool) {
 test "a signal at any step stops a build tidily, even if it's sent again" with scenarios {
   signal: unix.SignalKind = each(:int, :term, :hup, :quit, :xcpu)
   (name, times) = (each("table", "new"), each(1, 3))
-  with_table(() => expect_tidy_builds(name, operation => {
+  with_five_built(() => expect_tidy_builds(name, operation => {
     process = scenarios.start_command("build twins {name}")
     (exit_code, sent) = sim.pause_at_file_operation(
       operation,
@@ -955,7 +950,7 @@ test "a signal at any step stops a build tidily, even if it's sent again" with s
 
 test "a disk that fails at any step stops a build tidily" with scenarios {
   name = each("table", "new")
-  with_table(() => expect_tidy_builds(name, change => {
+  with_five_built(() => expect_tidy_builds(name, change => {
     scenarios.main_host().edit_disk(disk => { disk.failing_changes = [change - 1] })
     _ = run_command("build twins {name}")
     scenarios.main_host().edit_disk(disk => disk.failing_changes.pop()) is none
@@ -984,7 +979,7 @@ test "however builds overlap and are killed, the next clears up after them and h
     ("link", "sub/", "a.table"),
     (long[..], "", long[..]),
   ][rng.below(4)]
-  with_table(() => {
+  with_five_built(() => {
     write_file("sub/a.table", "")
     scenarios.main_host().run_function(() => file_details.make_symlink("sub/a.table", "link"))
     expect run_command("build five {typed}").exit_code == 0
@@ -1023,7 +1018,7 @@ test "however builds overlap and are killed, the next clears up after them and h
 const hidden = ".table.77203729b376a83f"
 
 test "a build removes every leftover of its table, but no text" with scenarios {
-  with_table(() => {
+  with_five_built(() => {
     write_file("{hidden}-3.saving~", "my notes")
     write_file(".table.0123456789abcdef.saving~", "my\0photo")
     write_file("{hidden}-4.saving~/inside", "")
@@ -1048,7 +1043,7 @@ fn take_hidden_name(path: Path) -> io.File? {
 
 test "a save that takes a leftover's name, at any step of the clearing, keeps its file"
     with scenarios {
-  with_table(() => {
+  with_five_built(() => {
     for operation in 1..=60 {
       write_file("{hidden}-2.saving~", "")
       (result, taken) = sim.pause_at_file_operation(
@@ -1067,9 +1062,8 @@ test "a save that takes a leftover's name, at any step of the clearing, keeps it
 }
 
 test "a build reads its board from a hidden file beside the table, and keeps it" with scenarios {
-  with_table(() => {
+  with_files([("tables/.a.table.txt", "A . . . . . . . .\n")], () => {
     board = "tables/.a.table.txt tables/a.table"
-    write_file("tables/.a.table.txt", "A . . . . . . . .\n")
     expect run_command("build {board}") == builds(
       "9 of 9 arrangements can be solved. The hardest takes 8 moves.",
       "A . . . . . . . .\n",
@@ -1088,13 +1082,13 @@ test "a build reads its board from a hidden file beside the table, and keeps it"
 }
 
 test "two commands at once act as if one ran after the other" with scenarios {
-  with_table(() => {
+  with_five_built(() => {
     check_concurrent("build twins table", each("build five table", "check five table"))
   })
 }
 
 test "a reader that goes away ends the tool quietly" with scenarios {
-  with_table(() => {
+  with_five_built(() => {
     process = scenarios.start_command("sheet five table")
     process.close_output()
     expect process.wait_for_exit(1m) == 141
