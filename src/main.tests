@@ -1,11 +1,7 @@
-// These tests run the real main on a simulated machine.
-import sim
-import tasks
-import server/scenarios {
-  CommandResult, check_all_or_nothing, check_concurrent, read_file, read_file_bytes, run_command,
-  write_file,
-}
-import ./printed { follow, follow_all, moves_text, spelled }
+// Tests of the command line, and the helpers that they share with those in scenes/. All of them run
+// the real main on a simulated machine.
+import server/scenarios { CommandResult, run_command }
+import ./printed { spelled }
 
 pub const five = "1 2 3\n4 5 .\n"
 pub const five_summary = "360 of 720 arrangements can be solved. The hardest takes 21 moves."
