@@ -1,6 +1,6 @@
 // Tables that are damaged, or were made for another board.
 import server/scenarios { CommandResult, read_file_bytes, run_command, write_file }
-import /src/main { advice, refuses, with_board_built, with_five_built }
+import /src/main { advice, five, refuses, with_board_built, with_files, with_five_built }
 import /src/board { Board }
 import /src/model
 import /src/printed { follow, spelled }
@@ -63,6 +63,13 @@ test "another board's table supplies no answer" with scenarios {
   with_five_built(() => {
     write_file("other", "2 1 3\n4 5 .")
     expect run_command(each_reader("other")) == refuses(3, "the table was made for another board")
+  })
+}
+
+test "a text file supplies no answer" with scenarios {
+  with_files([("five", five), ("table", "The circle meets on Tuesday.\n")], () => {
+    expect run_command(each_reader("five"))
+      == refuses(3, "that file isn't a table, or its first page is damaged")
   })
 }
 
