@@ -5,7 +5,9 @@ import random
 import sim
 import tasks
 import server/scenarios { read_file, run_command, write_file }
-import /src/main { builds, file_names, five, five_summary, with_files, with_five_built }
+import /src/main {
+  builds, file_names, five, five_summary, with_files, with_five_built, with_sample_boards,
+}
 
 // The start of the hidden names that builds of `table` use.
 const hidden = ".table.77203729b376a83f"
@@ -41,6 +43,15 @@ test "a build removes every leftover of its table, but no text" with scenarios {
     expect run_command("build five table") == builds(five_summary, five)
     expect run_command("check five table").exit_code == 0
     expect file_names() == names and read_file("{hidden}-3.saving~") == "my notes"
+  })
+}
+
+test "a hidden file is kept if its first page is text, whatever follows" with scenarios {
+  (zero_at, is_kept) = each((4095, false), (4096, true))
+  with_sample_boards(() => {
+    write_file("{hidden}-2.saving~", " ".repeat(zero_at) + "\0")
+    expect run_command("build five table") == builds(five_summary, five)
+    expect file_names().has("{hidden}-2.saving~") == is_kept
   })
 }
 

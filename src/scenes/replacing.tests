@@ -66,6 +66,18 @@ test "a file is text only if it has no zero byte, however long it is" with scena
   expect_replaced_only_if_table(concat([text, [u8(0)]]))
 }
 
+test "a table that's cut short is replaced only if it has more than 16 bytes" with scenarios {
+  with_five_built(() => {
+    table = read_file_bytes("table") else panic("the table was built")
+    write_file("table", table[..each(1, 14, 16)])
+    expect run_command("build five table")
+      == refuses(2, "table isn't a table, so it wasn't replaced")
+
+    write_file("table", table[..17])
+    expect run_command("build five table") == builds(five_summary, five)
+  })
+}
+
 test "a file that's saved under the table's name during the search is kept" with scenarios {
   with_sample_boards(() => {
     (result, _) = sim.pause_at_file_operation(

@@ -51,6 +51,15 @@ test "a build shows a title that it took for a row" with scenarios {
   })
 }
 
+test "a build shows a goal line without its colon that it took for a row" with scenarios {
+  with_files([("board", "A .\ngoal A\n")], () => {
+    expect run_command("build board table") == builds(
+      "12 of 12 arrangements can be solved. The hardest takes 6 moves.",
+      "   A    .\ngoal    A\n",
+    )
+  })
+}
+
 test "a build shows two pictures as one board" with scenarios {
   with_files([("board", "A B\n# .\n\nB A\n# .\n")], () => {
     expect run_command("build board table") == builds(
