@@ -1,10 +1,11 @@
 // What the commands print.
 import ./board { Board }
+import ./drawing { Puzzle }
 import ./layout { Block, framed }
 import ./moves { Move, after_move, describe }
 import ./numbering { Kind }
 import ./search { Level }
-import ./sheet { Puzzle, grade_of }
+import ./sheet { grade_of }
 
 pub fn count_moves(count: Int) -> Text { count.with_noun("move", "moves") }
 

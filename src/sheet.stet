@@ -1,14 +1,10 @@
-// Chooses the puzzles for a sheet.
+// Plans a sheet: which distance each of its puzzles is drawn from.
 import random { Rng }
 import ./board { Board }
 import ./distances { solves, takes }
-import ./hat { Hat, moves_to_solve_all }
-import ./moves { Move }
-import ./numbering { Position }
+import ./drawing { MarkSampler, Puzzle }
 import ./search { Level, examples_per_level }
-import ./solver
-import ./table_file { BadTable, Table }
-import ./tiling { gap }
+import ./table_file { Table }
 
 // With no more than this, a level's examples can always fill a sheet.
 pub type PuzzleCount = Int where 1 <= it <= examples_per_level
@@ -17,7 +13,6 @@ pub type PuzzleCount = Int where 1 <= it <= examples_per_level
 pub type Grade = easy | medium | hard | expert
 
 pub type Difficulty = mixed | grade(Grade) | moves(Int)
-pub data Puzzle { position: Position, solution: List<Move> }
 
 pub fn grade_of(distance: Int, hardest: Int) -> Grade {
   require 1 <= distance <= hardest
@@ -77,14 +72,12 @@ pub fn choose(
     }
   }
 
-  var rng = random.new(seed), hat = Hat.new(), puzzles = List<Puzzle>()
+  var rng = random.new(seed), sampler = MarkSampler.new(), puzzles = List<Puzzle>()
   for distance in plan_distances(table.levels, difficulty, count, edit rng) {
     invariant table.follows(old table) and are_different(puzzles)
 
-    position = fresh_position(edit table, edit hat, distance, puzzles, edit rng)
-    solution = solver.solve(edit table, position) else fail BadTable.inconsistent
-    if solution.size != distance { fail BadTable.inconsistent }
-    puzzles.push(Puzzle { position, solution })
+    puzzle = drawing.fresh_puzzle(edit table, edit sampler, distance, puzzles, edit rng)
+    puzzles.push(puzzle)
   }
 
   puzzles
@@ -130,100 +123,4 @@ fn spread_evenly(levels: [Level], admitted: [Int], count: PuzzleCount) -> List<I
 
 fn positions_left(levels: [Level], distance: Int, planned: [Int]) -> Int {
   levels[distance].count - planned.count(other => other == distance)
-}
-
-// How many moves to spend on finding a puzzle. A board with more distances takes longer to get
-// about.
-fn steps_per_puzzle(levels: [Level]) -> Size { 10_000 + 50 * levels.size }
-
-fn fresh_position(
-  edit table: Table,
-  edit hat: Hat,
-  distance: Size,
-  taken: [Puzzle],
-  edit rng: Rng,
-) -> Position {
-  claim table.follows(old table)
-  claim if succeeds { table.board.is_arrangement(result) }
-  claim if succeeds {
-    every puzzle in taken { puzzle.position != result }
-  }
-
-  if needs_hat(table, distance) and can_afford_hat(table.levels, distance, taken) {
-    // A sound table takes a hundredth of these draws at most, on average.
-    for _ in 0..100 * steps_per_puzzle(table.levels) {
-      invariant table.follows(old table)
-
-      drawn = hat.draw(table, distance, edit rng)
-      if solver.solve(edit table, drawn)?.size == distance and is_fresh(drawn, taken) {
-        return drawn
-      }
-    }
-
-    fail BadTable.inconsistent
-  }
-
-  position_from_examples(edit table, distance, taken, edit rng)
-}
-
-// With a goal line, no moves may lead from a level's examples to the rest of it.
-fn needs_hat(table: Table, distance: Size) -> Bool {
-  table.board.placed is not none and table.levels[distance].count > examples_per_level
-}
-
-// The rarer a distance's fresh positions are, the more others are drawn and solved to find one.
-fn can_afford_hat(levels: [Level], distance: Size, taken: [Puzzle]) -> Bool {
-  fresh = positions_left(levels, distance, taken.map(puzzle => puzzle.solution.size))
-  moves_to_solve_all(levels, distance) <= fresh * steps_per_puzzle(levels)
-}
-
-// A mark doesn't tell a position's distance, so this begins at one of the level's examples. Unless
-// those are the whole level, it wanders off, and draws on all that it came to. Taking the last
-// would favor the few positions that lead off to other parts of the game.
-fn position_from_examples(
-  edit table: Table,
-  distance: Size,
-  taken: [Puzzle],
-  edit rng: Rng,
-) -> Position {
-  claim table.follows(old table)
-  claim if succeeds { table.board.is_arrangement(result) }
-  claim if succeeds {
-    every puzzle in taken { puzzle.position != result }
-  }
-
-  level = table.levels[distance]
-  examples = level.examples.map(place => table.board.position_at(place))
-  start = rng.choice(examples.filter(position => is_fresh(position, taken)))
-    else panic("the plan asks no level for more puzzles than it has examples")
-  if examples.size == level.count { return start }
-
-  visited = solver.wander(edit table, start, distance, steps_per_puzzle(table.levels), edit rng)
-  found = rng.choice(visited.filter(position => is_fresh(position, taken)))
-    else panic("the start is fresh")
-  shuffled = shuffle_free_tiles(table.board, found, edit rng)
-  if is_fresh(shuffled, taken) { shuffled } else { found }
-}
-
-// Tiles of one size that the goal leaves free can change places, and the distance stays the same.
-// That may lead to a game that has no example.
-fn shuffle_free_tiles(board: Board, position: Position, edit rng: Rng) -> Position {
-  proved require board.is_arrangement(position)
-  claim board.is_arrangement(result)
-
-  placed = board.placed else return position
-  var pieces = board.tiling.pieces_of(position)
-  free = List
-    .filled_by(pieces.size, at => at)
-    .filter(at => pieces[at] != gap and not placed.has(pieces[at]))
-  groups = free.group_by(at => board.tiling.shapes[pieces[at]])
-  for _, group in groups {
-    for done, at in group { pieces.swap(at, group[rng.below(done + 1)]) }
-  }
-
-  board.tiling.lay_out(pieces) else panic("the tiles' sizes are in the same order")
-}
-
-fn is_fresh(position: Position, taken: [Puzzle]) -> Bool {
-  taken.all(puzzle => puzzle.position != position)
 }

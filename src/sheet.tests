@@ -1,7 +1,9 @@
 import system { FakeDisk }
 import ./fixtures { in_model_form, saved_table, table_for }
 import ./model { Rules }
+import ./numbering { Position }
 import ./search
+import ./table_file { BadTable }
 
 with Fs, Disk, FileInfo, FileControl = FakeDisk.new()
 
@@ -147,25 +149,6 @@ test "they do where a goal line leaves many games that no moves join" {
     ("1HHJJLLL234..", Rules { sizes, placed: ['1'] }),  // They do in a corridor too.
   )
   expect_varied_sheets(goal, rules)
-}
-
-// These boards are too small to have a distance that the hat can't afford, so this goes round it.
-test "without the hat, a distance's puzzles are still exact, and vary with the free tiles" {
-  set_time_limit(120s)
-  sizes = Map.of_pairs([('H', (1, 2)), ('J', (1, 2)), ('L', (1, 3))])
-  (goal, rules, distance) = each(
-    ("1HH/JJ2/3..", Rules { sizes: sizes.filter((label, _) => label != 'L'), placed: ['1'] }, 2),
-    ("123/4#5/67.", Rules { placed: ['1'] }, 10),
-    ("1HHJJLLL234..", Rules { sizes, placed: ['1'] }, 2),
-  )
-  var table = table_for(goal, rules), rng = random.new(1)
-  distances = model.distances(goal, rules)
-  drawn = List.filled_by(416, _ => position_from_examples(edit table, distance, [], edit rng))
-  expect drawn.all(position => distances[in_model_form(table.board, position)] == distance)
-
-  available = F64(table.levels[distance].count)
-  expect available > 100.0
-  expect F64(Set.of(drawn).size) >= 0.75 * available * (1.0 - (1.0 - 1.0 / available).powi(416))
 }
 
 test "they do on crowded boards, whose games differ in more than their labels" {

@@ -1,6 +1,5 @@
 // Follows a table's marks to the goal. One move changes the distance by at most one, so among a
 // position's neighbors, the distance modulo three is enough to tell closer from farther.
-import random { Rng }
 import ./board { Board }
 import ./distances { all_take_fewer, is_true_mark, is_within, played, solves, takes }
 import ./marks { Mark, mark_for, unreachable }
@@ -24,7 +23,7 @@ spec fn has_true_marks(board: Board, position: [Kind], choices: [Choice]) -> Boo
   }
 }
 
-fn mark_of(edit table: Table, position: [Kind]) -> Mark {
+pub fn mark_of(edit table: Table, position: [Kind]) -> Mark {
   proved require table.board.is_arrangement(position)
   claim table.follows(old table)
   claim if succeeds and table.is_truthful() { is_true_mark(table.board, position, result) }
@@ -234,54 +233,4 @@ pub fn closer_move_of(edit table: Table, position: [Kind], label: Str) -> Move? 
 
   wanted = choices.filter(choice => table.board.labels[position[choice.move.from]] == label)
   closer_move(mark, wanted)
-}
-
-// Tries `steps` random moves from a position at `distance`. Returns the different positions at that
-// distance that it comes to, including `start`.
-pub fn wander(
-  edit table: Table,
-  start: Position,
-  distance: Size,
-  steps: Size,
-  edit rng: Rng,
-) -> List<Position> {
-  proved require table.board.is_arrangement(start)
-  claim table.follows(old table)
-  claim if succeeds {
-    every found in result { table.board.is_arrangement(found) }
-  }
-
-  var position = copy start, here: Int = distance, barred: Move? = none
-  var visited = Set.of([start])
-  for _ in 0..steps {
-    invariant every found in visited { table.board.is_arrangement(found) }
-
-    // Going straight back, or trying a move again, would get it nowhere in a long corridor.
-    options = legal_moves(table.board, position).filter(move => move != barred)
-    move = rng.choice(options) else barred else fail BadTable.inconsistent
-    proof distances.move_can_be_undone(table.board, position, move)
-    next = after_move(position, move)
-    there = neighbor_distance(here, mark_of(edit table, next))
-
-    // Left to itself, it would stay among the commonest distances. So it's as much less likely to
-    // enter a level as that level is larger, which gives each about the same share of the steps,
-    // and each position of a level about the same chance. This is the Metropolis rule.
-    if rng.below(table.levels[there].count) >= table.levels[here].count {
-      barred = move
-      continue
-    }
-
-    (position, here, barred) = (next, there, Move { from: move.to, to: move.from })
-    if here == distance { visited.add(position) }
-  }
-
-  visited.keys()
-}
-
-// The distance of a position that has this mark, and is a move away from one at `distance`.
-fn neighbor_distance(distance: Int, mark: Mark) -> Int {
-  claim distance - 1 <= result <= distance + 1
-  claim if mark != unreachable { result.floor_mod(3) == mark }
-
-  distance - 1 + (Int(mark) - (distance - 1)).floor_mod(3)
 }
