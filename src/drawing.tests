@@ -37,7 +37,8 @@ test "positions from examples are at their distance, and vary with the free tile
   drawn = List.filled_by(416, _ => position_from_examples(edit table, distance, [], edit rng))
   expect drawn.all(position => distances[in_model_form(table.board, position)] == distance)
 
-  available = F64(table.levels[distance].count)
-  expect available > 100.0
-  expect F64(Set.of(drawn).size) >= 0.75 * available * (1.0 - (1.0 - 1.0 / available).powi(416))
+  available = table.levels[distance].count
+  expect available > 100
+  from_hat = model.different_from_hat(available, drawn: drawn.size, sheets: drawn.size)
+  expect F64(Set.of(drawn).size) >= 0.75 * from_hat
 }

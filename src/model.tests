@@ -285,3 +285,11 @@ pub fn drawn_crowd(seed: Int, limit: Int) -> (Text, Rules) {
     }
   }
 }
+
+// The ideal draw takes each sheet's puzzles from a hat that holds all those available, and puts
+// them back afterward. This is how many different ones it gives, on average, among all that are
+// drawn.
+pub fn different_from_hat(available: Int, drawn: Int, sheets: Int) -> F64 {
+  chance_per_sheet = F64(drawn) / F64(sheets * available)
+  F64(available) * (1.0 - (1.0 - chance_per_sheet).powi(sheets))
+}

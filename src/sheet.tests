@@ -105,8 +105,7 @@ fn expect_varied_year(edit table: Table, difficulty: Difficulty, count: PuzzleCo
       .filter(distance => suits(:grade(grade), distance, hardest))
       .sum(distance => Int(table.levels[distance].count))
 
-    weekly_chance = F64(puzzles.size) / F64(weeks * available)
-    from_hat = F64(available) * (1.0 - (1.0 - weekly_chance).powi(weeks))
+    from_hat = model.different_from_hat(available, drawn: puzzles.size, sheets: weeks)
     expect F64(sheets_with.size) >= 0.75 * from_hat
     expect available < 1000 or sheets_with.all((_, sheets) => sheets <= 8)
   }
@@ -128,7 +127,7 @@ test "different seeds draw widely on a distance's positions" {
   expect_varied_sheets(model.drawn_goal(each(0..20), limit: 50_000))
 }
 
-test "they do on boards that are hard to get about, too" {
+test "sheets vary on boards that are hard to get about" {
   set_time_limit(120s)
   expect_varied_sheets(
     each(
@@ -141,7 +140,7 @@ test "they do on boards that are hard to get about, too" {
   )
 }
 
-test "they do where a goal line leaves many games that no moves join" {
+test "sheets vary where a goal line leaves many games that no moves join" {
   set_time_limit(120s)
   sizes = Map.of_pairs([('H', (1, 2)), ('J', (1, 2)), ('L', (1, 3))])
   (goal, rules) = each(
@@ -151,7 +150,7 @@ test "they do where a goal line leaves many games that no moves join" {
   expect_varied_sheets(goal, rules)
 }
 
-test "they do on crowded boards, whose games differ in more than their labels" {
+test "sheets vary on crowded boards, whose games differ in more than their labels" {
   set_time_limit(480s)
   (goal, rules) = model.drawn_crowd(each(0..20), limit: 200_000)
   expect_varied_sheets(goal, rules)
