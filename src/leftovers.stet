@@ -1,12 +1,8 @@
+part of saving
+
 // Removes the hidden files that killed builds of a table left. A save removes only one whose name
 // it needs. `file_changes.remove_temps` would take every other file's too, and the program would
 // have to be allowed to edit anything.
-import file_details
-import file_trees
-import io
-import system
-import unix { FileInfo }
-import ./page { page_size }
 
 // A save holds a lock on this byte of its hidden file for as long as it runs.
 const in_use_at = 1 << 62
@@ -15,11 +11,11 @@ const in_use_at = 1 << 62
 const long_name = 200
 
 // Whatever can't be removed is left for a later build, and is no reason for this one to fail.
-pub fn remove_beside(table: Path) {
-  _ = remove_each(table) catch io.Error(_) {}
+fn remove_leftovers(table: Path) {
+  _ = remove_each_leftover(table) catch io.Error(_) {}
 }
 
-fn remove_each(table: Path) {
+fn remove_each_leftover(table: Path) {
   path = file_details.resolve_link(table)  // A save goes where a link leads.
   name = path.name() else panic("the table has just been saved under it")
 
@@ -33,30 +29,35 @@ fn remove_each(table: Path) {
   }
 }
 
-// Such a name is .NAME.NUMBERS.saving~
 fn is_hidden_name_for(found: [u8], name: [u8]) -> Bool {
-  if not (file_trees.is_unfinished(found) and found.ends_with(".saving~")) { return false }
-  kept = found[1..].cut_last('.').0.cut_last('.').0
+  kept = name_within(found) else return false
   kept == name or kept.size >= long_name and name.starts_with(kept)
+}
+
+// A save's hidden file is called .NAME.NUMBERS.saving~. Returns NAME, or none for any other file.
+fn name_within(hidden: [u8]) -> [u8]? {
+  if not file_trees.is_unfinished(hidden) { return none }
+  after_dot = try hidden.strip_prefix(".")
+  name_and_numbers = try after_dot.strip_suffix(".saving~")
+  (name, _numbers) = name_and_numbers.cut_last('.')
+  name
 }
 
 fn remove_if_abandoned(folder: io.Folder, name: Str) {
   // Nothing is removed while a build is writing it, or if it's text.
   claim before io.Folder.remove(_, _) {
-    last Disk.lock returned :done and last is_text returned false
+    last Disk.lock returned :done and last begins_as_text returned false
   }
 
   file = folder.open_to_write(name, create: false, durable: false)
-  if Disk.lock(file.handle, in_use_at, 1, :exclusive) is not :done or is_text(file) { return }
+  if Disk.lock(file.handle, in_use_at, 1, :exclusive) is not :done or begins_as_text(file) {
+    return
+  }
 
   // Its build may have finished before the lock was taken, and a new one have taken the name.
   named = file_details.metadata_in(folder, name) else return
   if named.is_same_file(file_details.metadata_of(file)) { folder.remove(name, durable: false) }
 }
 
-// A table has a zero byte near its start, so text is the tutor's own, whatever it's called.
-fn is_text(file: io.File) -> Bool {
-  var start = [u8(0); page_size]
-  count = file.read_at(0, edit start)
-  count > 0 and not start[..count].has(0)
-}
+// No build leaves such a file, so it's the tutor's own, whatever it's called and whatever follows.
+fn begins_as_text(file: io.File) -> Bool { content_of(file, first_page_only: true) is :text }

@@ -4,10 +4,10 @@ import io
 import system
 import ./board { BadBoard, BadPosition, Board }
 import ./distances { has_no_closer_move, solves, takes }
-import ./leftovers
 import ./moves { Move, is_legal, is_move_of, slid }
 import ./report
 import ./rules { BadRule }
+import ./saving { Destination, WouldOverwrite }
 import ./search
 import ./sheet { Difficulty, Grade, PuzzleCount }
 import ./solver
@@ -17,9 +17,9 @@ import ./table_file { BadTable, Table }
 // Except to tell whether it is one, a table is only read a checked page at a time.
 claim never uses files except [
   read_board,
-  may_replace,
+  saving.may_replace,
   io.save_with,
-  leftovers.remove_beside,
+  saving.remove_leftovers,
   io.open,
   io.File.size,
   table_file.has_signature,
@@ -27,7 +27,7 @@ claim never uses files except [
 ]
 
 // A file is only ever replaced whole, and only what killed builds left is removed.
-claim never uses files except [files.read, io.save_with, leftovers.remove_beside]
+claim never uses files except [files.read, io.save_with, saving.remove_leftovers]
 
 // Gives exact hints and graded sheets for small sliding puzzles.
 type Command =
@@ -64,7 +64,6 @@ fn SheetOptions.difficulty(self) -> Difficulty {
   if @moves is some(count) { :moves(count) } else { :mixed }
 }
 
-type WouldOverwrite { name: Text }
 type Unsolvable {}
 type UnknownTile { label: Text }
 type NoHint { label: Text }
@@ -74,47 +73,6 @@ fn read_board(file: cli.File) -> Board { Board.from_file(io.read(file.path())) }
 
 fn open_table(board: cli.File, table: cli.File) -> Table {
   Table.open(table.path(), read_board(board))
-}
-
-// A slip in the arguments mustn't cost the tutor a board, or any other file.
-fn may_replace(path: Path) -> Bool {
-  // Plain text is never given up: the file is missing or empty, or else it has a zero byte.
-  claim every contents: List<u8> {
-    if succeeds and result and io.holds(path.display(), contents) {
-      contents.has(0) or any io.stat(_) returned found { found is none or found?.size == 0 }
-    }
-  }
-
-  existing = io.stat(path) else return true
-  if existing.kind is not :file { return false }
-  if existing.size == 0 { return true }
-
-  file = io.open(path)
-  table_file.has_signature(file) and has_zero_byte(file)
-}
-
-// Every table has one, in its first page's number, and no plain text does.
-fn has_zero_byte(file: io.File) -> Bool {
-  var chunk = [u8(0); 4096], at: Size = 0
-  loop {
-    count = file.read_at(at, edit chunk)
-    if count == 0 { return false }
-    if chunk[..count].has(0) { return true }
-    at += count
-  }
-}
-
-fn refuse_overwrite(table: cli.File) {
-  if not may_replace(table.path()) { fail WouldOverwrite { name: table.text() } }
-}
-
-type Abandoned {}
-
-// Begins a save and gives it up, so this fails just as the real one would, and changes nothing.
-fn try_saving(path: Path) {
-  stopping.with_signals_held(_ => {
-    io.save_with(path, _ => fail Abandoned {}) catch Abandoned(_) {}
-  })
 }
 
 fn build(board: Board, table: cli.File) -> Text {
@@ -127,26 +85,13 @@ fn build(board: Board, table: cli.File) -> Text {
 
   // What's replaced was looked at after all the slow work, and not only before it.
   claim if succeeds {
-    after table_file.write returned _ { may_replace returned true }
+    after table_file.write returned _ { saving.may_replace returned true }
   }
 
-  refuse_overwrite(table)
-  try_saving(table.path())
+  destination = Destination { path: table.path(), name: table.text() }
+  saving.check_destination(destination)
   survey = search.explore(board)
-
-  // During the search a signal can simply end the program, but a save has a file to remove.
-  stopping.with_signals_held(stop_if_asked => {
-    io.save_with(table.path(), add => {
-      _ = table_file.write(board, survey, page => {
-        stop_if_asked()
-        add(page)
-      })
-
-      refuse_overwrite(table)
-    })
-  })
-
-  leftovers.remove_beside(table.path())
+  saving.save_table(destination, board, survey)
   report.summary(survey.arrangements, survey.levels) + report.goal_as_read(board)
 }
 

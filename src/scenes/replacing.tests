@@ -66,7 +66,7 @@ test "a file is text only if it has no zero byte, however long it is" with scena
   expect_replaced_only_if_table(concat([text, [u8(0)]]))
 }
 
-test "a table that's cut short is replaced only if it has more than 16 bytes" with scenarios {
+test "five's table, cut short, is replaced only if it has more than 16 bytes" with scenarios {
   with_five_built(() => {
     table = read_file_bytes("table") else panic("the table was built")
     write_file("table", table[..each(1, 14, 16)])
