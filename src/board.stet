@@ -2,12 +2,10 @@
 // tile. Tiles that have the same label look alike. Other lines may make some tiles larger, or say
 // that only some have to be as pictured.
 import unicode
-import ./counting { has_more_arrangements }
-import ./numbering {
-  Kind, Numbering, Position, max_arrangements, max_kinds, max_squares, same_pieces,
-}
+import ./counting { has_more_orders }
+import ./numbering { Kind, Numbering, max_orders, max_kinds, same_pieces }
 import ./rules { Line, Rules }
-import ./tiling { Shape, Spot, Tiling, gap, one_square }
+import ./tiling { Position, Shape, Spot, Tiling, gap, max_squares, one_square }
 
 const gap_label = "."
 const wall_label = "#"
@@ -68,9 +66,9 @@ pub BadBoard is Shown {
       :no_gap => "the board has no gap to slide into. Mark one with a dot"
       :too_many_squares => "the board has more than {max_squares} squares that aren't walls"
       :too_many_arrangements =>
-        "the board has more than {max_arrangements.with_commas()} arrangements. {how_to_shrink}"
+        "the board has more than {max_orders.with_commas()} arrangements. {how_to_shrink}"
       :too_many_orders =>
-        "the board's pieces have more than {max_arrangements.with_commas()} orders. {how_to_shrink}"
+        "the board's pieces have more than {max_orders.with_commas()} orders. {how_to_shrink}"
     }
   }
 }
@@ -193,7 +191,7 @@ fn Board.of(
     == (spots.size <= 64
       and pieces.has(gap_label)
       and pieces.any(label => label != gap_label)
-      and not has_more_arrangements(pieces, 500_000_000))
+      and not has_more_orders(pieces, 500_000_000))
 
   if spots.size > max_squares { fail BadBoard.too_many_squares }
   var labels: List<Text> = [gap_label]
@@ -236,7 +234,7 @@ proof fn thirteen_labels_are_too_many(pieces: [Text], labels: [Text]) {
   require labels.size == 13,
     labels.all_distinct(label => label),
     every label in labels { pieces.has(label) }
-  claim has_more_arrangements(pieces, max_arrangements)
+  claim has_more_orders(pieces, max_orders)
 
   counting.different_pieces_multiply(pieces, labels)
 }
@@ -254,7 +252,7 @@ pub fn Board.place_of(self, position: [Kind]) -> Int {
 pub fn Board.position_at(self, place: Int) -> Position {
   claim @is_arrangement(result) and @place(result) == place
 
-  @tiling.lay_out(@numbering.position_at(place)) else panic("the place is an arrangement's")
+  @tiling.lay_out(@numbering.order_at(place)) else panic("the place is an arrangement's")
 }
 
 // With the claims above, these say that each way to lay the tiles has a place of its own.
@@ -269,7 +267,7 @@ pub proof fn no_arrangements_share_a_place(board: Board, a: [Kind], b: [Kind]) {
   require board.is_arrangement(a), board.is_arrangement(b)
   claim if board.place(a) == board.place(b) { a == b }
 
-  numbering.place_stands_for_position(board.numbering, board.tiling.pieces(a))
+  numbering.place_stands_for_order(board.numbering, board.tiling.pieces(a))
   tiling.pieces_decide_position(board.tiling, a)
 }
 

@@ -36,7 +36,7 @@ test "a bad board is refused with its reason" {
 test "a board is accepted exactly when it's within the limit" (seed: Int) {
   goal = model.drawn_goal(seed, limit: 5_000_000_000)
   pieces = goal.char_list().filter(char => char is not '/' | '#')
-  if model.arrangements(pieces, limit: 500_000_000) is some(count) {
+  if model.orders(pieces, limit: 500_000_000) is some(count) {
     expect Board.parse(model.board_file(goal)).numbering.size() == count
   } else {
     expect Board.parse(model.board_file(goal)) fails :too_many_arrangements
@@ -52,7 +52,7 @@ test "a refusal counts arrangements only where each order of the pieces is one" 
   var reason = ""
   _ = Board.parse("{row}\nA = 1x{width}") catch BadBoard(bad) { reason = "{bad}".cut('.').0 }
   expect reason
-    == if model.arrangements(pieces, limit: 500_000_000) is not none {
+    == if model.orders(pieces, limit: 500_000_000) is not none {
       ""
     } else if width == 1 {
       "the board has more than 500,000,000 arrangements"
@@ -138,7 +138,7 @@ test "a size of one square doesn't change the board" {
   expect Board.parse("A A .\nA = 1x1").description() == "A A ."
 }
 
-test "a large tile is one piece for the limit on arrangements, but not for that on squares" {
+test "a large tile is one piece for the limit on orders, but not for that on squares" {
   expect Board.parse("A A B C D E F G H I J K .\nA = 1x2").numbering.size() == 479_001_600
   expect Board.parse("A A B C D E F G H I J K . .\nA = 1x2") fails :too_many_orders
   expect Board.parse("A ".repeat(63) + ".\nA = 1x63").numbering.size() == 2

@@ -1,5 +1,5 @@
-// How many arrangements some pieces have, by the textbook formula n! / (a! b! …), where a, b and so
-// on count the pieces of each kind. Only claims use this.
+// How many orders some pieces have, by the textbook formula n! / (a! b! …), where a, b and so on
+// count the pieces of each kind. Only claims use this.
 
 pub spec fn factorial(n: Int) -> Int {
   claim result >= 1
@@ -15,7 +15,7 @@ pub spec fn exchanges<T: Exact>(pieces: [T]) -> Int {
   exchanges(pieces[..pieces.size - 1]) * pieces.count_of(pieces[pieces.size - 1])
 }
 
-pub spec fn has_more_arrangements<T: Exact>(pieces: [T], limit: Int) -> Bool {
+pub spec fn has_more_orders<T: Exact>(pieces: [T], limit: Int) -> Bool {
   factorial(pieces.size) > limit * exchanges(pieces)
 }
 
@@ -47,7 +47,7 @@ pub proof fn names_do_not_matter<A: Exact, B: Exact>(a: [A], b: [B]) {
   }
 }
 
-// Pieces of n different kinds have at least n! arrangements.
+// Pieces of n different kinds have at least n! orders.
 pub proof fn different_pieces_multiply<T: Exact>(pieces: [T], different: [T]) {
   require different.all_distinct(piece => piece), every piece in different { pieces.has(piece) }
   decreases pieces.size

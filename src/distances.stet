@@ -2,7 +2,8 @@
 import ./board { Board }
 import ./marks { unreachable }
 import ./moves { Move, is_legal, is_move_of, slid }
-import ./numbering { Kind, Position }
+import ./numbering { Kind }
+import ./tiling { Position }
 
 // Where the moves lead, or none if one of them isn't legal.
 pub spec fn played(board: Board, start: [Kind], steps: [Move]) -> [Kind]? {

@@ -9,11 +9,10 @@ import ./board { Board }
 import ./distances { solves, takes }
 import ./marks { Mark, count_marks, find_mark, mark_for, unreachable }
 import ./moves { Move, after_move, legal_moves }
-import ./numbering { Position }
 import ./search { Level, examples_per_level }
 import ./solver
 import ./table_file { BadTable, Table, marks_per_page }
-import ./tiling { gap }
+import ./tiling { Position, gap }
 
 pub data Puzzle { position: Position, solution: List<Move> }
 

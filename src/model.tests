@@ -192,8 +192,8 @@ pub fn shuffled(position: Str, edit rng: random.Rng, rules: Rules = Rules {}) ->
   text
 }
 
-// The textbook count of the ways to set out some pieces, n! / (a! b! …), or none past `limit`.
-pub fn arrangements(pieces: [Char], limit: Int) -> Int? {
+// The textbook count of some pieces' orders, n! / (a! b! …), or none past `limit`.
+pub fn orders(pieces: [Char], limit: Int) -> Int? {
   var total = 1
   for placed, piece in pieces {
     total = total * (placed + 1) / pieces[..=placed].count(other => other == piece)
@@ -216,7 +216,7 @@ pub fn drawn_goal(seed: Int, limit: Int) -> Text {
   choices = "..ABCDEFGHIJK".first_bytes(4 + rng.below(10)).char_list()
   for at in 2..pieces.size {
     changed = pieces[..at] + [choices[rng.below(choices.size)]] + pieces[at + 1..]
-    if arrangements(changed, limit) is not none { pieces = changed }
+    if orders(changed, limit) is not none { pieces = changed }
   }
 
   pieces.grow_to(height * width, '#')
@@ -240,7 +240,7 @@ fn drawn_with_sizes(edit rng: random.Rng, limit: Int) -> (Text, Rules) {
 
     goal = goal.replace("?", [".", ".", "A"][rng.below(3)])
     rules.sizes.retain((label, _) => goal.contains("{label}"))
-    is_small = arrangements(pieces_in(goal, rules), limit) is not none
+    is_small = orders(pieces_in(goal, rules), limit) is not none
     if is_small and goal.has('.') and rules.sizes.size > 0 { return (goal, rules) }
   }
 }
@@ -280,7 +280,7 @@ pub fn drawn_crowd(seed: Int, limit: Int) -> (Text, Rules) {
 
     goal = goal.replace("?", "A")
     rules.sizes.retain((label, _) => goal.contains("{label}"))
-    if arrangements(pieces_in(goal, rules), limit) is some(orders) and 4 * orders >= limit {
+    if orders(pieces_in(goal, rules), limit) is some(orders) and 4 * orders >= limit {
       return (goal, rules)
     }
   }

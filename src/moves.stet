@@ -1,7 +1,7 @@
 // The rule of the game: a whole tile slides one square, and each square that it enters is a gap.
 import ./board { Board }
-import ./numbering { Kind, Position, same_pieces }
-import ./tiling { Spot, gap }
+import ./numbering { Kind, same_pieces }
+import ./tiling { Position, Spot, gap }
 
 // A tile slides so that its top left corner goes from the one square to the other.
 pub data Move { from: Size, to: Size }

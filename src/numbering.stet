@@ -1,25 +1,26 @@
-// Gives each arrangement of a board's pieces its place in the table, which is its position in
-// dictionary order. Pieces of one kind look alike, so exchanging them makes no new arrangement.
+// Gives each order of a board's pieces its place in the table, which is where a dictionary would
+// list it. Pieces of one kind look alike, so exchanging them makes no new order. This knows nothing
+// of squares: tiling.stet lays an order on the board, if it fits.
 //
-// Think of laying the pieces out from a bag, a square at a time. For every bag that could be left
-// on the way, a Numbering knows how many of its arrangements begin with each kind. A place is then
-// a sum of one such number for each square.
+// Think of filling a row of slots from a bag of pieces. For every bag that could be left on the
+// way, a Numbering knows how many of its orders begin with each kind. A place is then a sum of one
+// such number for each slot.
 
 import ./bit_set { with_bit }
-import ./counting { exchanges, factorial, has_more_arrangements }
+import ./counting { exchanges, factorial, has_more_orders }
 
 part cursor, proofs/counting, proofs/cursor, proofs/numbering
 
-pub const max_arrangements = 500_000_000
-pub const max_squares = 64
+pub const max_orders = 500_000_000
+pub const max_pieces = 64
 
-// Thirteen kinds would have at least 13! arrangements, which is too many.
+// Thirteen kinds would have at least 13! orders, which is too many.
 pub const max_kinds = 12
 
 pub type Kind = Int where 0 <= it < max_kinds
 
-// The kind of piece on each square.
-pub type Position = List<Kind>
+// The kind of piece in each slot. A gap is one piece, and so is a tile, however large it is.
+pub type Order = List<Kind>
 
 // The two have as many pieces of each kind as each other.
 pub spec fn same_pieces(a: [Kind], b: [Kind]) -> Bool {
@@ -30,9 +31,9 @@ type Bag {
   // How many pieces it has of each kind.
   counts: [Int; max_kinds],
 
-  // Its arrangements that begin with `kind` have the places `starts[kind]..starts[kind + 1]`.
+  // Its orders that begin with `kind` have the places `starts[kind]..starts[kind + 1]`.
   starts: [Int; max_kinds + 1],
-  arrangements: Size,
+  orders: Size,
 }
 
 // The first bag is empty, and the last has all the pieces. Taking a piece out of the bag at some
@@ -42,34 +43,30 @@ pub type Numbering { bags: List<Bag>, strides: [Int; max_kinds] }
   claim every at in 0..@bags.size { is_linked(@bags, @strides, at) }
   claim every at in 0..@bags.size { is_counted(@bags, @strides, at) }
 
-// The position is an arrangement of the pieces that this was made for.
-pub spec fn Numbering.covers(self, position: [Kind]) -> Bool {
-  empties(@bags[@bags.size - 1], position)
+// The order has just the pieces that this was made for.
+pub spec fn Numbering.covers(self, order: [Kind]) -> Bool { empties(@bags[@bags.size - 1], order) }
+
+// The place of an order that this covers.
+pub spec fn Numbering.place(self, order: [Kind]) -> Int {
+  place_within(self, @bags.size - 1, order)
 }
 
-// The place of a position that this covers.
-pub spec fn Numbering.place(self, position: [Kind]) -> Int {
-  place_within(self, @bags.size - 1, position)
-}
-
-// The position that has a place. Unlike `position_at`, this can't run out of memory.
-pub spec fn Numbering.arrangement(self, place: Int) -> [Kind] {
+// The order that has a place. Unlike `order_at`, this can't run out of memory.
+pub spec fn Numbering.order(self, place: Int) -> [Kind] {
   require 0 <= place < @size()
   claim @covers(result) and @place(result) == place
 
-  arrangement_within(self, @bags.size - 1, place)
+  order_within(self, @bags.size - 1, place)
 }
 
-// Returns none if the pieces have too many arrangements. For each piece of a kind, it repeats the
-// last stride's worth of bags with that piece added.
+// Returns none if the pieces have too many orders. For each piece of a kind, it repeats the last
+// stride's worth of bags with that piece added.
 pub fn Numbering.of(pieces: [Kind]) -> Numbering? {
-  claim if result is some(made) { made.covers(pieces) and made.size() <= max_arrangements }
+  claim if result is some(made) { made.covers(pieces) and made.size() <= max_orders }
   claim if result is some(made) { made.size() * exchanges(pieces) == factorial(pieces.size) }
-  claim (result is none) == has_more_arrangements(pieces, 500_000_000)
+  claim (result is none) == has_more_orders(pieces, 500_000_000)
 
-  var bags: List<Bag> = [
-    Bag { counts: [0; max_kinds], starts: [0; max_kinds + 1], arrangements: 1 },
-  ]
+  var bags: List<Bag> = [Bag { counts: [0; max_kinds], starts: [0; max_kinds + 1], orders: 1 }]
   var strides = [1; max_kinds]
   for kind in 0..max_kinds {
     invariant bags.size > 0
@@ -100,8 +97,8 @@ pub fn Numbering.of(pieces: [Kind]) -> Numbering? {
         counts[kind] += 1
         bag = next_bag(bags, strides, counts)
 
-        // The full bag has at least as many arrangements as any other.
-        if bag.arrangements > max_arrangements {
+        // The full bag has at least as many orders as any other.
+        if bag.orders > max_orders {
           proof large_bag_means_too_many(bags, strides, bag, pieces)
           return none
         }
@@ -119,10 +116,10 @@ pub fn Numbering.of(pieces: [Kind]) -> Numbering? {
   Numbering { bags, strides }
 }
 
-// Counts the arrangements of the bag that comes after `bags`.
+// Counts the orders of the bag that comes after `bags`.
 fn next_bag(bags: [Bag], strides: [Int; max_kinds], counts: [Int; max_kinds]) -> Bag {
   claim result.counts == counts and result.starts[0] == 0
-  claim result.arrangements == result.starts[max_kinds]
+  claim result.orders == result.starts[max_kinds]
   claim every kind in 0..max_kinds {
     result.starts[kind + 1]
       == result.starts[kind] + share(bags, bags.size - strides[kind], counts[kind])
@@ -130,14 +127,14 @@ fn next_bag(bags: [Bag], strides: [Int; max_kinds], counts: [Int; max_kinds]) ->
 
   var starts = [0; max_kinds + 1]
   for kind in 0..max_kinds {
-    beginning_so = if counts[kind] > 0 { bags[bags.size - strides[kind]].arrangements } else { 0 }
+    beginning_so = if counts[kind] > 0 { bags[bags.size - strides[kind]].orders } else { 0 }
     starts[kind + 1] = starts[kind] + beginning_so
   }
 
-  Bag { counts, starts, arrangements: starts[max_kinds] }
+  Bag { counts, starts, orders: starts[max_kinds] }
 }
 
-// The kind that the bag's arrangement at this place begins with.
+// The kind that the bag's order at this place begins with.
 fn Bag.first_kind(self, place: Int) -> Kind {
   claim place < @starts[result + 1] and (result == 0 or @starts[result] <= place)
 
@@ -146,22 +143,22 @@ fn Bag.first_kind(self, place: Int) -> Kind {
   kind
 }
 
-// The number of arrangements, and so of places.
-pub fn Numbering.size(self) -> Int { @bags[@bags.size - 1].arrangements }
+// The number of orders, and so of places.
+pub fn Numbering.size(self) -> Int { @bags[@bags.size - 1].orders }
 
-pub fn Numbering.place_of(self, position: [Kind]) -> Int {
-  proved require @covers(position)
+pub fn Numbering.place_of(self, order: [Kind]) -> Int {
+  proved require @covers(order)
   claim never panics
-  claim result == @place(position)
-  claim 0 <= result < @size() by { place_is_in_range(self, @bags.size - 1, position) }
+  claim result == @place(order)
+  claim 0 <= result < @size() by { place_is_in_range(self, @bags.size - 1, order) }
 
   var bag = @bags.size - 1, place = 0
-  for square, kind in position {
-    invariant 0 <= place and place + @bags[bag].arrangements <= max_arrangements
-    invariant place + place_within(self, bag, position[square..])
-      == place_within(self, @bags.size - 1, position)
+  for slot, kind in order {
+    invariant 0 <= place and place + @bags[bag].orders <= max_orders
+    invariant place + place_within(self, bag, order[slot..])
+      == place_within(self, @bags.size - 1, order)
 
-    proof first_piece_leaves_rest(self, bag, position[square..])
+    proof first_piece_leaves_rest(self, bag, order[slot..])
     proof starts_rise(self, bag, 0, kind)
     proof starts_rise(self, bag, kind + 1, max_kinds)
     place += @bags[bag].starts[kind]
@@ -171,59 +168,54 @@ pub fn Numbering.place_of(self, position: [Kind]) -> Int {
   place
 }
 
-pub fn Numbering.position_at(self, place: Int) -> Position {
+pub fn Numbering.order_at(self, place: Int) -> Order {
   require 0 <= place < @size()
   claim never panics
   claim terminates
   claim @covers(result) and @place(result) == place
 
-  var position = List<Kind>(), bag = @bags.size - 1, rest = place
+  var order = List<Kind>(), bag = @bags.size - 1, rest = place
   while bag > 0 {
-    invariant 0 <= bag < @bags.size and 0 <= rest < @bags[bag].arrangements
-    invariant bag == @bags.size - 1 - position.sum(kind => @strides[kind])
-    invariant place_within(self, @bags.size - 1, position) + rest == place
+    invariant 0 <= bag < @bags.size and 0 <= rest < @bags[bag].orders
+    invariant bag == @bags.size - 1 - order.sum(kind => @strides[kind])
+    invariant place_within(self, @bags.size - 1, order) + rest == place
     invariant every kind in 0..max_kinds {
-      position.count_of(kind) + @bags[bag].counts[kind] == @bags[@bags.size - 1].counts[kind]
+      order.count_of(kind) + @bags[bag].counts[kind] == @bags[@bags.size - 1].counts[kind]
     }
 
     prove is_linked(@bags, @strides, bag) and is_counted(@bags, @strides, bag)
     kind = @bags[bag].first_kind(rest)
-    proof place_with_one_more(self, @bags.size - 1, position, kind)
-    position.push(kind)
+    proof place_with_one_more(self, @bags.size - 1, order, kind)
+    order.push(kind)
     rest -= @bags[bag].starts[kind]
     bag -= @strides[kind]
   }
 
-  position
+  order
 }
 
-// With the claims above, these say that places and arrangements pair off exactly.
-pub proof fn every_arrangement_is_covered(numbering: Numbering, pieces: [Kind], position: [Kind]) {
+// With the claims above, these say that places and orders pair off exactly.
+pub proof fn every_order_is_covered(numbering: Numbering, pieces: [Kind], order: [Kind]) {
   require numbering.covers(pieces)
-  claim numbering.covers(position) == same_pieces(position, pieces)
+  claim numbering.covers(order) == same_pieces(order, pieces)
 }
 
 pub proof fn no_place_is_shared(numbering: Numbering, a: [Kind], b: [Kind]) {
   require numbering.covers(a), numbering.covers(b)
   claim if numbering.place_of(a) == numbering.place_of(b) { a == b }
 
-  place_decides_position(numbering, numbering.bags.size - 1, a, b)
+  place_decides_order(numbering, numbering.bags.size - 1, a, b)
 }
 
 // The same, in the terms that other modules' claims use.
-pub proof fn place_stands_for_position(numbering: Numbering, position: [Kind]) {
-  require numbering.covers(position)
-  claim 0 <= numbering.place(position) < numbering.size()
-  claim numbering.arrangement(numbering.place(position)) == position
+pub proof fn place_stands_for_order(numbering: Numbering, order: [Kind]) {
+  require numbering.covers(order)
+  claim 0 <= numbering.place(order) < numbering.size()
+  claim numbering.order(numbering.place(order)) == order
 
   full = numbering.bags.size - 1
-  place_is_in_range(numbering, full, position)
-  place_decides_position(
-    numbering,
-    full,
-    position,
-    numbering.arrangement(numbering.place(position)),
-  )
+  place_is_in_range(numbering, full, order)
+  place_decides_order(numbering, full, order, numbering.order(numbering.place(order)))
 }
 
 pub proof fn all_are_as_long(numbering: Numbering, a: [Kind], b: [Kind]) {
@@ -236,5 +228,5 @@ pub proof fn all_are_as_long(numbering: Numbering, a: [Kind], b: [Kind]) {
 
 pub proof fn no_place_is_unused(numbering: Numbering, place: Size) {
   require place < numbering.size()
-  claim numbering.place_of(numbering.position_at(place)) == place
+  claim numbering.place_of(numbering.order_at(place)) == place
 }

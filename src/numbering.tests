@@ -2,7 +2,7 @@ import random
 import ./board { Board }
 import ./model
 
-fn pieces_of(counts: [Int]) -> Position {
+fn pieces_of(counts: [Int]) -> Order {
   var pieces = List<Kind>()
   for kind, count in counts { pieces.grow_by(count, kind) }
   pieces
@@ -37,16 +37,16 @@ test "the count and the refusal match the textbook formula" (pieces: List<Kind>)
   expect Numbering.of(pieces)?.size() == multinomial(counts)
 }
 
-test "the places list every arrangement once, in dictionary order" {
+test "the places list every order once, as a dictionary would" {
   counts = [each(0..3), each(0..4), each(0..2), each(0..3)]
   pieces = pieces_of(counts)
-  numbering = Numbering.of(pieces) else panic("there are few arrangements")
+  numbering = Numbering.of(pieces) else panic("there are few orders")
   expect numbering.size() == multinomial(counts)
   for place in 0..numbering.size() {
-    position = numbering.position_at(place)
-    expect position.sorted() == pieces
-    expect numbering.place_of(position) == place
-    if place > 0 { expect numbering.position_at(place - 1) < position }
+    order = numbering.order_at(place)
+    expect order.sorted() == pieces
+    expect numbering.place_of(order) == place
+    if place > 0 { expect numbering.order_at(place - 1) < order }
   }
 }
 
@@ -56,13 +56,13 @@ fn expect_cursor_agrees(pieces: [Kind], visits: [(u32, u8, u8)]) {
   for (number, first, second) in visits {
     place = Int(number) % numbering.size()
     cursor.seek(numbering, place)
-    var position = numbering.position_at(place)
-    for square, kind in position { expect ((cursor.gaps >> square) & 1 == 1) == (kind == 0) }
+    var order = numbering.order_at(place)
+    for slot, kind in order { expect ((cursor.gaps >> slot) & 1 == 1) == (kind == 0) }
 
     (a, b) = (Int(first) % pieces.size, Int(second) % pieces.size)
     if a == b { continue }
-    position.swap(a, b)
-    expect cursor.place_after_swap(numbering, min(a, b), max(a, b)) == numbering.place_of(position)
+    order.swap(a, b)
+    expect cursor.place_after_swap(numbering, min(a, b), max(a, b)) == numbering.place_of(order)
   }
 }
 
@@ -70,7 +70,7 @@ test "a cursor agrees with the plain numbering, wherever it was before" (
   pieces: List<Kind>,
   visits: List<(u32, u8, u8)>,
 ) {
-  // Twelve pieces never have too many arrangements.
+  // Twelve pieces never have too many orders.
   expect_cursor_agrees(pieces.first_items(11) + [0], visits)
 }
 

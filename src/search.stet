@@ -6,8 +6,8 @@ import ./board { Board }
 import ./distances { all_take_fewer, is_true_mark, is_within, takes }
 import ./marks { all_unreachable, mark_at, mark_for, packed_mark, set_mark, unreachable }
 import ./moves { Move, after_move, are_adjacent, is_legal, slid }
-import ./numbering { Cursor, Kind, Position, max_squares, swapped }
-import ./tiling { gap }
+import ./numbering { Cursor, Kind, swapped }
+import ./tiling { Position, gap, max_squares }
 
 part proofs/search
 
@@ -128,8 +128,8 @@ fn scan_places(board: Board, first: Size, end: Size) -> Scan {
     invariant cursor.fits(board.numbering) and are_solved_places(board, first, place, solved)
 
     cursor.seek(board.numbering, place)
-    proof numbering.cursor_is_at_arrangement(cursor, board.numbering)
-    proof pieces_show_if_solved(board, cursor.position())
+    proof numbering.cursor_is_at_order(cursor, board.numbering)
+    proof pieces_show_if_solved(board, cursor.order())
     position = board.tiling.lay_out(cursor.pieces()) else continue
     proof tiling.pieces_decide_position(board.tiling, position)
     arrangements += 1
@@ -283,7 +283,7 @@ fn unmarked_neighbors(
 
       cursor.seek(board.numbering, 64 * word + bit)
       if board.tiling.has_large_tiles {
-        proof numbering.cursor_is_at_arrangement(cursor, board.numbering)
+        proof numbering.cursor_is_at_order(cursor, board.numbering)
         add_slides(edit found, board, links, packed, cursor.pieces())
       } else {
         add_neighbors(edit found, board, links, packed, cursor)
@@ -373,13 +373,13 @@ inline fn add_neighbors(
   proved require links.fits(board), cursor.fits(board.numbering), not board.tiling.has_large_tiles
   claim (old found).is_prefix_of(found)
   claim every at in (old found).size..found.size {
-    is_step(board, board.numbering.place(cursor.position()), found[at])
+    is_step(board, board.numbering.place(cursor.order()), found[at])
   }
 
-  claim has_neighbors_of(board, packed, board.numbering.place(cursor.position()), found)
+  claim has_neighbors_of(board, packed, board.numbering.place(cursor.order()), found)
 
-  spec position = cursor.position()
-  proof numbering.cursor_is_at_arrangement(cursor, board.numbering)
+  spec position = cursor.order()
+  proof numbering.cursor_is_at_order(cursor, board.numbering)
   proof single_squares_are_pieces(board, position)
   few = if links.has_fewer_gaps_than_tiles { cursor.gaps } else { links.squares & ~cursor.gaps }
   prove every at in 0..64 {

@@ -1,9 +1,9 @@
 import system { FakeDisk }
 import ./fixtures { in_model_form, saved_table, table_for }
 import ./model { Rules }
-import ./numbering { Position }
 import ./search
 import ./table_file { BadTable }
+import ./tiling { Position }
 
 with Fs, Disk, FileInfo, FileControl = FakeDisk.new()
 

@@ -4,8 +4,9 @@ import ./board { Board }
 import ./distances { all_take_fewer, is_true_mark, is_within, played, solves, takes }
 import ./marks { Mark, mark_for, unreachable }
 import ./moves { Move, after_move, is_legal, is_move_of, legal_moves, slid }
-import ./numbering { Kind, Position }
+import ./numbering { Kind }
 import ./table_file { BadTable, Table }
+import ./tiling { Position }
 
 // A legal move, and the mark of the position that it leads to.
 pub data Choice { move: Move, mark: Mark }

@@ -8,9 +8,10 @@ import io
 import ./board { Board }
 import ./distances { is_true_mark }
 import ./marks { Mark, mark_at, marks_per_byte, packed_mark }
-import ./numbering { Position }
+import ./numbering
 import ./page { is_sound, page_size, payload_size }
 import ./search { Level, Survey, has_true_marks }
+import ./tiling { Position }
 
 part proofs/table_file
 
@@ -104,7 +105,7 @@ pub fn write<E>(board: Board, survey: Survey, add: fn([u8]) fails E) -> ProofOnl
   prove every position: Position {
     if board.is_arrangement(position) { 0 <= board.place(position) < board.numbering.size() }
   } by {
-    numbering.place_stands_for_position(board.numbering, board.tiling.pieces(position))
+    numbering.place_stands_for_order(board.numbering, board.tiling.pieces(position))
   }
 
   output.written

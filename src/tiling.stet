@@ -1,16 +1,19 @@
 // How tiles of any size lie on a board's squares.
 //
-// A position has each tile on its top left square, which is its corner, and `gap` on every other
-// square, even one that a large tile covers. So it has no way to split a tile or to turn one.
-//
 // A position's pieces are its tiles and its true gaps, in reading order. They decide the position,
-// since each piece has to go on the first square that the earlier ones leave free.
+// since each piece has to go on the first square that the earlier ones leave free. With large
+// tiles, some orders of the pieces can't be laid, and their places in the table are spare.
 import ./bit_set { bit_at, overlap, with_bit }
-import ./numbering { Kind, Position, max_kinds, max_squares, same_pieces }
+import ./numbering { Kind, Order, max_kinds, max_pieces, same_pieces }
 
 part proofs/tiling
 
 pub const gap: Kind = 0
+pub const max_squares = max_pieces  // Each square may be a piece of its own.
+
+// A kind for each square. A tile is on its top left square, which is its corner, and `gap` is on
+// every other square, even one that a large tile covers. So there's no way to split or turn a tile.
+pub type Position = List<Kind>
 
 // Where a square is, counting from 0 at the top left.
 pub data Spot { row: Size, column: Size }
@@ -210,7 +213,7 @@ pub spec fn Tiling.enters_only_gaps(self, position: [Kind], from: Int, to: Int) 
   }
 }
 
-pub fn Tiling.pieces_of(self, position: [Kind]) -> List<Kind> {
+pub fn Tiling.pieces_of(self, position: [Kind]) -> Order {
   proved require @allows(position)
   claim result == @pieces(position)
 

@@ -48,7 +48,7 @@ test "65,880 of the 415,800 orders of Klotski's pieces can be laid, each in its 
     else panic("Klotski is within the limit")
   var count = 0
   for place in 0..orders.size() {
-    pieces = orders.position_at(place)
+    pieces = orders.order_at(place)
     position = tiles.lay_out(pieces) else continue
     expect tiles.pieces_of(position) == pieces
     count += 1

@@ -15,7 +15,7 @@ spec fn is_summed(bags: [Bag], strides: [Int; max_kinds], at: Int) -> Bool {
 
   bag = bags[at]
   bag.starts[0] == 0
-    and bag.arrangements == (if at == 0 { 1 } else { bag.starts[max_kinds] })
+    and bag.orders == (if at == 0 { 1 } else { bag.starts[max_kinds] })
     and every kind in 0..max_kinds {
       bag.starts[kind + 1] == bag.starts[kind] + share(bags, at - strides[kind], bag.counts[kind])
     }
@@ -30,14 +30,14 @@ spec fn are_sound(bags: [Bag], strides: [Int; max_kinds]) -> Bool {
 proof fn bag_has_textbook_count(bags: [Bag], strides: [Int; max_kinds], at: Int, pieces: [Kind]) {
   require are_sound(bags, strides), 0 <= at < bags.size, empties(bags[at], pieces)
   decreases (at, max_kinds + 1)
-  claim bags[at].arrangements * exchanges(pieces) == factorial(pieces.size)
+  claim bags[at].orders * exchanges(pieces) == factorial(pieces.size)
 
   if at > 0 {
     starts_have_textbook_count(bags, strides, at, pieces, max_kinds)
   }
 }
 
-// Each piece is first in an equal share of the n! orders.
+// Each piece is first in an equal share of the n! permutations.
 proof fn starts_have_textbook_count(
   bags: [Bag],
   strides: [Int; max_kinds],
@@ -63,7 +63,7 @@ proof fn starts_have_textbook_count(
     if pieces.find(kind) is some(first) {
       counting.any_piece_may_be_last(pieces, first)
       bag_has_textbook_count(bags, strides, at - strides[kind], pieces.without(first))
-      rest = bags[at - strides[kind]].arrangements
+      rest = bags[at - strides[kind]].orders
       prove bags[at].starts[end] == bags[at].starts[kind] + rest
       prove rest * exchanges(pieces) == pieces.count_of(kind) * factorial(pieces.size - 1)
     } else {
@@ -76,7 +76,7 @@ proof fn more_pieces_have_as_many(bags: [Bag], strides: [Int; max_kinds], at: In
   require are_sound(bags, strides), 0 <= at < bags.size
   require every kind in 0..max_kinds { bags[at].counts[kind] <= pieces.count_of(kind) }
   decreases pieces.size
-  claim bags[at].arrangements * exchanges(pieces) <= factorial(pieces.size)
+  claim bags[at].orders * exchanges(pieces) <= factorial(pieces.size)
 
   if pieces.find_where(kind => pieces.count_of(kind) > bags[at].counts[kind]) is some(spare) {
     more_pieces_have_as_many(bags, strides, at, pieces.without(spare))
@@ -97,8 +97,8 @@ proof fn large_bag_means_too_many(
     is_linked(bags + [bag], strides, bags.size),
     is_summed(bags + [bag], strides, bags.size)
   require every other in 0..max_kinds { bag.counts[other] <= pieces.count_of(other) }
-  require bag.arrangements > max_arrangements
-  claim has_more_arrangements(pieces, max_arrangements)
+  require bag.orders > max_orders
+  claim has_more_orders(pieces, max_orders)
 
   more_pieces_have_as_many(bags + [bag], strides, bags.size, pieces)
 }

@@ -8,7 +8,7 @@ spec fn is_used(board: Board, place: Int) -> Bool {
 
   claim if result { 0 <= place < board.numbering.size() }
 
-  0 <= place < board.numbering.size() and board.tiling.can_lay(board.numbering.arrangement(place))
+  0 <= place < board.numbering.size() and board.tiling.can_lay(board.numbering.order(place))
 }
 
 spec fn arrangement(board: Board, place: Int) -> [Kind] {
@@ -17,11 +17,7 @@ spec fn arrangement(board: Board, place: Int) -> [Kind] {
   claim board.is_arrangement(result)
   claim if is_used(board, place) { board.place(result) == place }
 
-  if is_used(board, place) {
-    board.tiling.laid(board.numbering.arrangement(place))
-  } else {
-    board.goal
-  }
+  if is_used(board, place) { board.tiling.laid(board.numbering.order(place)) } else { board.goal }
 }
 
 spec fn is_at(board: Board, place: Int, distance: Int) -> Bool {
@@ -51,7 +47,7 @@ proof fn place_gives_position(board: Board, position: [Kind]) {
   claim is_used(board, board.place(position))
   claim arrangement(board, board.place(position)) == position
 
-  numbering.place_stands_for_position(board.numbering, board.tiling.pieces(position))
+  numbering.place_stands_for_order(board.numbering, board.tiling.pieces(position))
   tiling.pieces_decide_position(board.tiling, position)
 }
 
@@ -134,7 +130,7 @@ proof fn pieces_show_if_solved(board: Board, pieces: [Kind]) {
   claim is_at(board, board.numbering.place(pieces), 0)
     == (board.tiling.can_lay(pieces) and board.is_solved(board.tiling.laid(pieces)))
 
-  numbering.place_stands_for_position(board.numbering, pieces)
+  numbering.place_stands_for_order(board.numbering, pieces)
 }
 
 // Finding one position's neighbors.
