@@ -14,9 +14,9 @@ pub type Board {
   pub readonly height: Size,
   pub readonly width: Size,
   pub readonly tiling: Tiling,
-  pub readonly labels: List<Text>,   // one for each kind
-  pub readonly goal: Position,       // as it's pictured
-  pub readonly placed: List<Kind>?,  // the kinds that the goal line lists, in order
+  pub readonly labels: List<Text>,       // one for each kind
+  pub readonly goal: Position,           // as it's pictured
+  pub readonly goal_kinds: List<Kind>?,  // the kinds that the goal line lists, in order
   pub readonly numbering: Numbering,
 }
   claim @tiling.allows(@goal) and @numbering.covers(@tiling.pieces(@goal))
@@ -212,18 +212,18 @@ fn Board.of(
   if labels.size == 1 { fail BadBoard.no_tile }
   if not kinds.has(gap) { fail BadBoard.no_gap }
   places = Numbering.of(kinds) else fail over_limit(given)
-  placed = given.placed.map(listed => listed.map(label => kind_of(labels, label)).sorted())
+  goal_kinds = given.goal_labels.map(listed => listed.map(label => kind_of(labels, label)).sorted())
   var shapes = [one_square; max_kinds]
   for label, shape in given.sizes { shapes[kind_of(labels, label)] = shape }
   tiles = Tiling.of(spots, shapes)
   goal = tiles.lay_out(kinds) else panic("the picture was divided into these pieces")
-  Board { height, width, tiling: tiles, labels, goal, placed, numbering: places }
+  Board { height, width, tiling: tiles, labels, goal, goal_kinds, numbering: places }
 }
 
 // With large tiles, some orders can't be laid, so the arrangements may be well within the limit.
+// This asks the rules, since a board with too many labels can't have a Tiling.
 fn over_limit(given: Rules) -> BadBoard {
-  has_large_tiles = given.sizes.any((_, shape) => shape != one_square)
-  if has_large_tiles { :too_many_orders } else { :too_many_arrangements }
+  if tiling.any_is_large(given.sizes.values()) { :too_many_orders } else { :too_many_arrangements }
 }
 
 fn kind_of(labels: [Text], label: Str) -> Kind {
@@ -273,18 +273,18 @@ pub proof fn no_arrangements_share_a_place(board: Board, a: [Kind], b: [Kind]) {
 
 // Every tile that has to be in place is as it's pictured.
 pub spec fn Board.is_solved(self, position: [Kind]) -> Bool {
-  placed = @placed else return position == @goal
+  goal_kinds = @goal_kinds else return position == @goal
   every square, kind in @goal {
-    if placed.has(kind) { position.get(square) == kind }
+    if goal_kinds.has(kind) { position.get(square) == kind }
   }
 }
 
 pub fn Board.meets_goal(self, position: [Kind]) -> Bool {
   claim result == @is_solved(position)
 
-  placed = @placed else return position == @goal
+  goal_kinds = @goal_kinds else return position == @goal
   for square, kind in @goal {
-    if position[square] != kind and placed.has(kind) { return false }
+    if position[square] != kind and goal_kinds.has(kind) { return false }
   }
 
   true
@@ -320,7 +320,7 @@ pub fn Board.large_tiles(self) -> List<(Text, Shape)> {
 pub fn Board.description(self) -> Text {
   var lines = @picture(@goal)
   for (label, shape) in @large_tiles() { lines.push("{label} = {shape.height}x{shape.width}") }
-  if @placed is some(kinds) and kinds.size < @labels.size - 1 {
+  if @goal_kinds is some(kinds) and kinds.size < @labels.size - 1 {
     lines.push("goal: {kinds.map(kind => @labels[kind]).join(" ")}")
   }
 

@@ -52,7 +52,7 @@ fn is_fresh(position: Position, taken: [Puzzle]) -> Bool {
 
 // With a goal line, no moves may lead from a level's examples to the rest of it.
 fn needs_marks(table: Table, distance: Size) -> Bool {
-  table.board.placed is not none and table.levels[distance].count > examples_per_level
+  table.board.goal_kinds is not none and table.levels[distance].count > examples_per_level
 }
 
 // The rarer a distance's fresh positions are, the more others are sampled and solved to find one.
@@ -221,11 +221,11 @@ fn shuffle_free_tiles(board: Board, position: Position, edit rng: Rng) -> Positi
   proved require board.is_arrangement(position)
   claim board.is_arrangement(result)
 
-  placed = board.placed else return position
+  goal_kinds = board.goal_kinds else return position
   var pieces = board.tiling.pieces_of(position)
   free = List
     .filled_by(pieces.size, at => at)
-    .filter(at => pieces[at] != gap and not placed.has(pieces[at]))
+    .filter(at => pieces[at] != gap and not goal_kinds.has(pieces[at]))
   groups = free.group_by(at => board.tiling.shapes[pieces[at]])
   for _, group in groups {
     for done, at in group { pieces.swap(at, group[rng.below(done + 1)]) }

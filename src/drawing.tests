@@ -8,7 +8,7 @@ test "a sampler draws just the positions with a mark, and gives each about the s
   set_time_limit(120s)
 
   // Its solvable positions are on each of three pages, and the last page is half padding.
-  (goal, rules) = ("1234567.", Rules { placed: ['2', '3', '5', '7'] })
+  (goal, rules) = ("1234567.", Rules { goal_labels: ['2', '3', '5', '7'] })
   (table, distance) = (table_for(goal, rules), each(0, 1, 2))
   expected = model.distances(goal, rules).filter_map((position, moves) => {
     if moves % 3 == distance { copy position } else { none }
@@ -28,9 +28,13 @@ test "positions from examples are at their distance, and vary with the free tile
   set_time_limit(120s)
   sizes = Map.of_pairs([('H', (1, 2)), ('J', (1, 2)), ('L', (1, 3))])
   (goal, rules, distance) = each(
-    ("1HH/JJ2/3..", Rules { sizes: sizes.filter((label, _) => label != 'L'), placed: ['1'] }, 2),
-    ("123/4#5/67.", Rules { placed: ['1'] }, 10),
-    ("1HHJJLLL234..", Rules { sizes, placed: ['1'] }, 2),
+    (
+      "1HH/JJ2/3..",
+      Rules { sizes: sizes.filter((label, _) => label != 'L'), goal_labels: ['1'] },
+      2,
+    ),
+    ("123/4#5/67.", Rules { goal_labels: ['1'] }, 10),
+    ("1HHJJLLL234..", Rules { sizes, goal_labels: ['1'] }, 2),
   )
   var table = table_for(goal, rules), rng = random.new(1)
   distances = model.distances(goal, rules)

@@ -21,8 +21,8 @@ pub fn Sketch.goal(self) -> Text {
   squares.chunks(width).map(row => row.join("")).join("/")
 }
 
-// What a board's file says besides its picture. With nothing in `placed`, it has no goal line.
-pub data Rules { sizes: Map<Char, (Int, Int)> = Map(), placed: List<Char> = [] }
+// What a board's file says besides its picture. With nothing in `goal_labels`, it has no goal line.
+pub data Rules { sizes: Map<Char, (Int, Int)> = Map(), goal_labels: List<Char> = [] }
 
 fn Rules.size_of(self, label: Char) -> (Int, Int) { @sizes.get(label) else (1, 1) }
 
@@ -30,8 +30,8 @@ fn Rules.size_of(self, label: Char) -> (Int, Int) { @sizes.get(label) else (1, 1
 pub fn board_file(goal: Str, rules: Rules = Rules {}) -> Text {
   var text = goal.char_list().map(char => if char == '/' { "\n" } else { "{char} " }).join("")
   for label, size in rules.sizes { text.add("\n{label} = {size.0}x{size.1}") }
-  if rules.placed.size > 0 {
-    text.add("\ngoal: {rules.placed.map(label => "{label}").join(" ")}")
+  if rules.goal_labels.size > 0 {
+    text.add("\ngoal: {rules.goal_labels.map(label => "{label}").join(" ")}")
   }
 
   text
@@ -140,14 +140,14 @@ pub fn all_arrangements(goal: Str, rules: Rules) -> List<Text> {
 }
 
 pub fn is_solved(position: Str, goal: Str, rules: Rules) -> Bool {
-  if rules.placed.is_empty() { return position == goal }
-  every at, byte in position.bytes { byte == goal[at] or not rules.placed.has(Char(byte)) }
+  if rules.goal_labels.is_empty() { return position == goal }
+  every at, byte in position.bytes { byte == goal[at] or not rules.goal_labels.has(Char(byte)) }
 }
 
 // The fewest moves that solve each position that can be solved.
 pub fn distances(goal: Str, rules: Rules = Rules {}) -> Map<Text, Int> {
   var found = Map<Text, Int>(), waiting = Deque<Text>()
-  candidates: List<Text> = if rules.placed.is_empty() {
+  candidates: List<Text> = if rules.goal_labels.is_empty() {
     [goal]
   } else {
     all_arrangements(goal, rules)
@@ -259,7 +259,7 @@ pub fn drawn_game(seed: Int, limit: Int) -> (Text, Rules) {
 
   var labels = Set.of(pieces_in(goal, rules).filter(piece => piece != '.')).keys()
   rng.shuffle(edit labels)
-  (goal, Rules { ..rules, placed: labels.first_items(1 + rng.below(3)) })
+  (goal, Rules { ..rules, goal_labels: labels.first_items(1 + rng.below(3)) })
 }
 
 // Draws a narrow board that's full of tiles of several sizes, with a goal line for one of them. Few
@@ -269,7 +269,8 @@ pub fn drawn_crowd(seed: Int, limit: Int) -> (Text, Rules) {
   var rng = random.new(seed)
   loop {
     (height, width) = [(1, 20), (1, 26), (2, 10), (2, 12), (3, 7)][rng.below(5)]
-    var goal = List.filled(height, "?".repeat(width)).join("/"), rules = Rules { placed: ['R'] }
+    var goal = List.filled(height, "?".repeat(width)).join("/")
+    var rules = Rules { goal_labels: ['R'] }
     for label in "BKRV".chars {
       rules.sizes[label] = (1 + rng.below(min(height, 2)), 1 + rng.below(3))
     }

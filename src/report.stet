@@ -21,7 +21,7 @@ fn drawing(board: Board, position: [Kind]) -> Text { board.picture(position).joi
 fn goal_notes(board: Board) -> Text {
   var notes = ""
   for (label, shape) in board.large_tiles() { notes.add("Each {label} tile is {shape}.\n") }
-  if board.placed is some(kinds) {
+  if board.goal_kinds is some(kinds) {
     notes.add("Only these must be in place: {kinds.map(kind => board.labels[kind]).join(", ")}.\n")
   }
 

@@ -10,7 +10,7 @@ pub data Rules {
   sizes: Map<Text, Shape> = Map(),
 
   // The labels that the goal line lists, if there is one.
-  placed: List<Text>? = none,
+  goal_labels: List<Text>? = none,
 }
 
 pub fn Rules.shape_of(self, label: Str) -> Shape { @sizes.get(label) else one_square }
@@ -70,7 +70,7 @@ fn parse_shape(words: [Str]) -> Shape? {
 fn parse_side(digits: Str) -> Side? { Side.of(try digits.parse_digits(10)) }
 
 fn Rules.add_goal(edit self, line: Line, tiles: [Text]) {
-  if @placed is not none { fail BadRule.second_goal(line.number) }
+  if @goal_labels is not none { fail BadRule.second_goal(line.number) }
   var labels = List<Text>()
   for word in line.words[1..] {
     if not tiles.has(word) { fail BadRule.not_a_tile(line.number, word) }
@@ -79,5 +79,5 @@ fn Rules.add_goal(edit self, line: Line, tiles: [Text]) {
   }
 
   if labels.is_empty() { fail BadRule.empty_goal(line.number) }
-  @placed = labels
+  @goal_labels = labels
 }

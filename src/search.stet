@@ -87,7 +87,7 @@ fn visit_solved(
   claim is_marked_to(board, packed, 0) and is_level(board, frontier.words, 0)
   claim every place: Int { result.solved > 0 or not has_member(frontier.words, place) }
 
-  if board.placed is none and not board.tiling.has_large_tiles {
+  if board.goal_kinds is none and not board.tiling.has_large_tiles {
     visit(edit packed, edit frontier, board.place_of(board.goal), 0)
     proof place_gives_position(board, board.goal)
     prove every place: Int { is_at(board, place, 0) == (place == board.place(board.goal)) }

@@ -55,12 +55,12 @@ test "a sheet can have most of a level that's larger than its examples" {
 }
 
 test "a sheet stays exact when the tiles that its goal leaves free change places" {
-  rules = Rules { sizes: Map.of_pairs([('H', (1, 2)), ('J', (1, 2))]), placed: ['1'] }
+  rules = Rules { sizes: Map.of_pairs([('H', (1, 2)), ('J', (1, 2))]), goal_labels: ['1'] }
   expect_fair_sheet("1HH/JJ2/3..", :moves(each(2, 5)), 100, 1, rules)
 }
 
 test "the seed decides a sheet from a large level too" {
-  var table = table_for("1234/567.", each(Rules {}, Rules { placed: ['1', '2', '3'] }))
+  var table = table_for("1234/567.", each(Rules {}, Rules { goal_labels: ['1', '2', '3'] }))
   puzzles = choose(edit table, :moves(20), 8, 1)
   expect choose(edit table, :moves(20), 8, 1) == puzzles
 }
@@ -144,8 +144,8 @@ test "sheets vary where a goal line leaves many games that no moves join" {
   set_time_limit(120s)
   sizes = Map.of_pairs([('H', (1, 2)), ('J', (1, 2)), ('L', (1, 3))])
   (goal, rules) = each(
-    ("123/4#5/67.", Rules { placed: ['1'] }),           // Tiles keep their order round a ring.
-    ("1HHJJLLL234..", Rules { sizes, placed: ['1'] }),  // They do in a corridor too.
+    ("123/4#5/67.", Rules { goal_labels: ['1'] }),           // Tiles keep their order round a ring.
+    ("1HHJJLLL234..", Rules { sizes, goal_labels: ['1'] }),  // They do in a corridor too.
   )
   expect_varied_sheets(goal, rules)
 }

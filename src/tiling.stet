@@ -31,6 +31,8 @@ pub Shape is Shown {
 
 pub const one_square = Shape { height: 1, width: 1 }
 
+pub fn any_is_large(shapes: [Shape]) -> Bool { shapes.any(shape => shape != one_square) }
+
 pub fn Shape.reaches(self, corner: Spot, spot: Spot) -> Bool {
   claim result
     == (corner.row <= spot.row < corner.row + @height
@@ -139,7 +141,7 @@ pub fn Tiling.of(take spots: List<Spot>, shapes: [Shape; max_kinds]) -> Tiling {
     }
   }
 
-  Tiling { spots, shapes, has_large_tiles: shapes.any(shape => shape != one_square), footprints }
+  Tiling { spots, shapes, has_large_tiles: any_is_large(shapes), footprints }
 }
 
 fn Spot.comes_before(self, other: Spot) -> Bool { (@row, @column) < (other.row, other.column) }
