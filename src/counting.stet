@@ -64,8 +64,3 @@ pub proof fn different_pieces_multiply<T: Exact>(pieces: [T], different: [T]) {
     }
   }
 }
-
-pub proof fn products_keep_order(a: Int, b: Int, c: Int, d: Int) {
-  require 0 <= a <= b, 0 <= c <= d
-  claim a * c <= b * d
-}

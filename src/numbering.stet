@@ -200,14 +200,7 @@ pub proof fn every_order_is_covered(numbering: Numbering, pieces: [Kind], order:
   claim numbering.covers(order) == same_pieces(order, pieces)
 }
 
-pub proof fn no_place_is_shared(numbering: Numbering, a: [Kind], b: [Kind]) {
-  require numbering.covers(a), numbering.covers(b)
-  claim if numbering.place_of(a) == numbering.place_of(b) { a == b }
-
-  place_decides_order(numbering, numbering.bags.size - 1, a, b)
-}
-
-// The same, in the terms that other modules' claims use.
+// An order's place leads back to it, so no other order shares that place.
 pub proof fn place_stands_for_order(numbering: Numbering, order: [Kind]) {
   require numbering.covers(order)
   claim 0 <= numbering.place(order) < numbering.size()

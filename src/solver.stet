@@ -17,7 +17,7 @@ spec fn offers_every_move(board: Board, position: [Kind], choices: [Choice]) -> 
   }
 }
 
-spec fn has_true_marks(board: Board, position: [Kind], choices: [Choice]) -> Bool {
+spec fn are_true_choices(board: Board, position: [Kind], choices: [Choice]) -> Bool {
   every choice in choices {
     is_legal(board, position, choice.move)
       and is_true_mark(board, slid(position, choice.move), choice.mark)
@@ -37,7 +37,7 @@ fn choices_from(edit table: Table, position: [Kind]) -> List<Choice> {
   proved require table.board.is_arrangement(position)
   claim table.follows(old table)
   claim if succeeds { offers_every_move(table.board, position, result) }
-  claim if succeeds and table.is_truthful() { has_true_marks(table.board, position, result) }
+  claim if succeeds and table.is_truthful() { are_true_choices(table.board, position, result) }
   claim never fails BadTable.inconsistent
 
   options = legal_moves(table.board, position)
@@ -55,52 +55,42 @@ fn closer_move(mark: Mark, choices: [Choice]) -> Move? {
   choices.first_where(choice => choice.mark == (mark + 2) % 3)?.move
 }
 
-// Given true marks, there's always a hint, and it leads exactly one move closer.
-pub proof fn hint_is_one_closer(board: Board, position: [Kind], count: Size, choices: [Choice]) {
-  require count > 0, takes(board, position, count), offers_every_move(board, position, choices)
-  require every choice in choices {
-    is_legal(board, position, choice.move) and every left: Int {
-      if takes(board, slid(position, choice.move), left) { choice.mark == left % 3 }
-    }
-  }
-
-  claim closer_move(mark_for(count), choices) is some(move)
-    and is_legal(board, position, move)
-    and takes(board, slid(position, move), count - 1)
-
-  prove every choice in choices {
-    (choice.mark == (count + 2) % 3) == takes(board, slid(position, choice.move), count - 1)
-  } by {
-    distances.one_move_changes_little(board, position, choice.move, count)
-  }
-
-  distances.some_move_is_closer(board, position, count)
-}
-
-// The same, with the marks as a table gives them.
-proof fn true_marks_give_hint(
+proof fn marks_tell_closer(
   board: Board,
   position: [Kind],
   count: Size,
   mark: Mark,
   choices: [Choice],
 ) {
-  require takes(board, position, count),
-    not board.is_solved(position),
-    is_true_mark(board, position, mark)
-  require offers_every_move(board, position, choices), has_true_marks(board, position, choices)
-  claim count > 0
-    and closer_move(mark, choices) is some(move)
-    and takes(board, slid(position, move), count - 1)
+  require takes(board, position, count), is_true_mark(board, position, mark)
+  require offers_every_move(board, position, choices), are_true_choices(board, position, choices)
+
+  // A neighbor's mark is one lower exactly when it's one move closer.
+  claim every choice in choices {
+    (choice.mark == (mark + 2) % 3) == takes(board, slid(position, choice.move), count - 1)
+  }
+
+  // So there's always a hint, and it leads exactly one move closer.
+  claim if not board.is_solved(position) {
+    count > 0
+      and closer_move(mark, choices) is some(move)
+      and is_legal(board, position, move)
+      and takes(board, slid(position, move), count - 1)
+  }
 
   distances.true_mark_is_distance(board, position, mark, count)
   prove every choice in choices {
-    every left: Int {
+    (choice.mark == (mark + 2) % 3) == takes(board, slid(position, choice.move), count - 1)
+  } by {
+    distances.one_move_changes_little(board, position, choice.move, count)
+    prove every left: Int {
       if takes(board, slid(position, choice.move), left) { choice.mark == left % 3 }
+    } by {
+      distances.true_mark_is_distance(board, slid(position, choice.move), choice.mark, left)
     }
   }
 
-  hint_is_one_closer(board, position, count, choices)
+  if count > 0 { distances.some_move_is_closer(board, position, count) }
 }
 
 // Returns a shortest solution, or none if the position can't be solved.
@@ -162,7 +152,7 @@ pub fn solve(edit table: Table, start: [Kind]) -> List<Move>? {
           and takes(table.board, slid(position, closer), total - solution.size - 1)
       }
     } by {
-      true_marks_give_hint(table.board, position, total - solution.size, mark, choices)
+      marks_tell_closer(table.board, position, total - solution.size, mark, choices)
     }
 
     move = closer_move(mark, choices) else fail BadTable.inconsistent
@@ -172,28 +162,6 @@ pub fn solve(edit table: Table, start: [Kind]) -> List<Move>? {
 
   proof distances.first_move_is_closer(table.board, start, solution)
   solution
-}
-
-// A true mark is one less than its neighbor's exactly when it's one move closer.
-proof fn marks_tell_closer(
-  board: Board,
-  position: [Kind],
-  count: Size,
-  mark: Mark,
-  choice: Choice,
-) {
-  require takes(board, position, count), is_true_mark(board, position, mark)
-  require is_legal(board, position, choice.move),
-    is_true_mark(board, slid(position, choice.move), choice.mark)
-  claim (choice.mark == (mark + 2) % 3) == takes(board, slid(position, choice.move), count - 1)
-
-  distances.true_mark_is_distance(board, position, mark, count)
-  distances.one_move_changes_little(board, position, choice.move, count)
-  prove every left: Int {
-    if takes(board, slid(position, choice.move), left) { choice.mark == left % 3 }
-  } by {
-    distances.true_mark_is_distance(board, slid(position, choice.move), choice.mark, left)
-  }
 }
 
 // Returns a move that leads closer, by a tile with this label, or none if they have no such move.
@@ -229,7 +197,7 @@ pub fn closer_move_of(edit table: Table, position: [Kind], label: Str) -> Move? 
       }
     }
   } by {
-    marks_tell_closer(table.board, position, count, mark, choice)
+    marks_tell_closer(table.board, position, count, mark, choices)
   }
 
   wanted = choices.filter(choice => table.board.labels[position[choice.move.from]] == label)
