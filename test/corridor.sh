@@ -3,10 +3,7 @@
 # gaps: six tiles at one end of a winding corridor of 64 squares. Tiles can't pass each other there,
 # so a position's distance is just how far they have moved in all.
 set -eu
-
-expect_text() {
-  grep -qF -- "$1" out || { echo "expected '$1', but got: $(cat out)"; exit 1; }
-}
+. "$(dirname "$0")/helpers.sh"
 
 cat > board <<'END'
 A A B A A A . . . . . .

@@ -2,6 +2,7 @@
 # Runs the built program, $PROGRAM, on boards that have large tables and thousands of distances, but
 # few positions at each: rings of 64 squares. A build's time should follow the positions it finds.
 set -eu
+. "$(dirname "$0")/helpers.sh"
 
 # The builds need 1 to 8 seconds of processor time. With a pass over the whole table for each
 # distance, the first two need 60.
@@ -16,7 +17,7 @@ expect_ring() {
     print "A A A A A A A A A A A A A A A A A"
   }' > board
   "$PROGRAM" build board table > out
-  grep -qF -- "$2" out || { echo "expected '$2', but got: $(cat out)"; exit 1; }
+  expect_text "$2"
 }
 
 expect_ring '. B C D D' '4,032 of 457,470,720 arrangements can be solved. The hardest takes 2,016 moves.'
@@ -27,8 +28,8 @@ expect_ring '. . . B C' '2,541,504 of 152,490,240 arrangements can be solved.'
 sed -i '1s/^. . . B C/. . B C D/' board
 echo 'goal: B' >> board
 status=0
-(ulimit -t 2; "$PROGRAM" build board no/table) > out 2> error || status=$?
-test "$status" -eq 2 || { echo "a missing folder gave exit code $status"; exit 1; }
+run_within 2 build board no/table 2> error || status=$?
+test "$status" -eq 2 || fail "a missing folder gave exit code $status"
 test ! -s out
 test ! -e no
 grep -qxF 'slide: "no/table": no such file or folder' error

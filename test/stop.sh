@@ -1,8 +1,7 @@
 #!/bin/sh
 # Sends real signals to the built program, $PROGRAM, while it builds tables of the largest size.
 set -eu
-
-fail() { echo "$1"; exit 1; }
+. "$(dirname "$0")/helpers.sh"
 
 # A shell would have a command in the background ignore Ctrl-C.
 start_build() {

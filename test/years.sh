@@ -1,37 +1,12 @@
 #!/bin/sh
 # Has the built program, $PROGRAM, print years of weekly sheets, and counts the puzzles on them.
 set -eu
-
-fail() { echo "$1"; exit 1; }
-
-expect_text() { grep -qF -- "$1" out || fail "expected '$1', but got: $(cat out)"; }
+. "$(dirname "$0")/helpers.sh"
 
 build() {
   cat > board
   "$PROGRAM" build board table > out
   rows=$(grep -cv '[=:]' board)
-}
-
-# Prints a sheet's puzzles, one to a line, given its seconds of processor time and its options.
-puzzles() {
-  (ulimit -t "$1"; shift; "$PROGRAM" sheet board table "$@") > out
-  grep '^|' out | tail -n +$((rows + 1)) | awk -F '|' -v rows="$rows" '
-    { for (at = 2; at < NF; at += 2) cards[at] = cards[at] $at }
-    NR % rows == 0 { for (at = 2; at < NF; at += 2) { print cards[at]; cards[at] = "" } }'
-}
-
-# The year has at least so many different puzzles, and none is on more than eight of its sheets.
-expect_year() {
-  for seed in $(seq 0 51); do puzzles 2 $1 --seed "$seed"; done > list
-  found=$(sort -u list | wc -l)
-  test "$found" -ge "$2" || fail "$1: expected $2 different puzzles, but got $found"
-  sort list | uniq -c | awk '$1 > 8' > often
-  test ! -s often || fail "$1: these came too often: $(cat often)"
-}
-
-expect_full_sheet() {
-  puzzles 10 $1 --count 100 --seed 1 > list
-  test "$(sort -u list | wc -l)" -eq 100 || fail "$1: the sheet of 100 isn't full"
 }
 
 build <<'END'

@@ -1,10 +1,7 @@
 #!/bin/sh
 # Runs the built program, $PROGRAM, on the 3 by 4 puzzle, which is close to the largest allowed.
 set -eu
-
-expect_text() {
-  grep -qF -- "$1" out || { echo "expected '$1', but got: $(cat out)"; exit 1; }
-}
+. "$(dirname "$0")/helpers.sh"
 
 printf '1 2 3 4\n5 6 7 8\n9 10 11 .\n' > board
 
@@ -31,32 +28,11 @@ done
 "$PROGRAM" hint board table "$position" > out
 expect_text 'That solves it.'
 
-# Prints a sheet's puzzles, one to a line, given its seconds of processor time and its options.
-puzzles() {
-  (ulimit -t "$1"; shift; "$PROGRAM" sheet board table "$@") > out
-  grep '^|' out | tail -n +4 | awk -F '|' '
-    { for (at = 2; at < NF; at += 2) rows[at] = rows[at] $at }
-    NR % 3 == 0 { for (at = 2; at < NF; at += 2) { print rows[at]; rows[at] = "" } }'
-}
-
-expect_different() {
-  found=$(sort -u list | wc -l)
-  test "$found" -ge "$1" || { echo "expected $1 different puzzles, but got $found"; exit 1; }
-}
-
-# A year of weekly sheets seldom repeats a puzzle.
-expect_year() {
-  for seed in $(seq 0 51); do puzzles 2 $1 --seed "$seed"; done > list
-  expect_different "$2"
-}
-
 expect_year '--moves 42' 390
 expect_year '--moves 46' 390
 expect_year '--moves 50' 300
 expect_year '--grade easy' 350
 
-# The largest sheets are full, and don't take long.
 for difficulty in '' '--grade easy' '--grade expert' '--moves 7' '--moves 36' '--moves 51'; do
-  puzzles 10 $difficulty --count 100 --seed 1 > list
-  expect_different 100
+  expect_full_sheet "$difficulty"
 done
