@@ -15,7 +15,9 @@ pub fn summary(arrangements: Size, levels: [Level]) -> Text {
     + "The hardest takes {count_moves(levels.size - 1)}.\n"
 }
 
-fn drawing(board: Board, position: [Kind]) -> Text { board.picture(position).join("\n") + "\n" }
+fn picture_text(board: Board, position: [Kind]) -> Text {
+  board.picture(position).join("\n") + "\n"
+}
 
 // What the goal's picture can't show. It goes under the picture, after an empty line.
 fn goal_notes(board: Board) -> Text {
@@ -30,7 +32,7 @@ fn goal_notes(board: Board) -> Text {
 
 // A title or a second picture can pass for rows, so the tutor has to see what was read.
 pub fn goal_as_read(board: Board) -> Text {
-  "\nThe goal, as it was read:\n\n{drawing(board, board.goal)}{goal_notes(board)}"
+  "\nThe goal, as it was read:\n\n{picture_text(board, board.goal)}{goal_notes(board)}"
 }
 
 pub fn distances(levels: [Level]) -> Text {
@@ -45,7 +47,7 @@ pub fn distances(levels: [Level]) -> Text {
 // Gives away only one move and how many are left, and shows the board after it.
 pub fn hint(board: Board, position: [Kind], move: Move, left: Size) -> Text {
   outlook = if left == 0 { "That solves it." } else { "That leaves {count_moves(left)}." }
-  picture = drawing(board, after_move(position, move))
+  picture = picture_text(board, after_move(position, move))
   "Slide {describe(board, position, move)}. {outlook}\n\n{picture}"
 }
 

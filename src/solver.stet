@@ -2,7 +2,7 @@
 // position's neighbors, the distance modulo three is enough to tell closer from farther.
 import ./board { Board }
 import ./distances { all_take_fewer, is_true_mark, is_within, played, solves, takes }
-import ./marks { Mark, mark_for, unreachable }
+import ./marks { Mark, unreachable }
 import ./moves { Move, after_move, is_legal, is_move_of, legal_moves, slid }
 import ./numbering { Kind }
 import ./table_file { BadTable, Table }

@@ -1,7 +1,7 @@
 // Tables that are damaged, or were made for another board.
 import server/scenarios { CommandResult, read_file_bytes, run_command, write_file }
-import /src/main { advice, five, refuses, with_board_built, with_files, with_five_built }
 import /src/board { Board }
+import /src/main { advice, five, refuses, with_board_built, with_files, with_five_built }
 import /src/model
 import /src/printed { follow, spelled }
 
